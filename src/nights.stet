@@ -28,6 +28,6 @@ test "whatever may be worn underneath is hidden by that night's uniform" {
   garments = each(Night.all).garments()
   uniform = garments.filter(garment => garment.role == :soldier)
   for garment in garments.filter(garment => garment.bulk is not none) {
-    expect garment.role == :bride and not garment.shows_in([garment] + uniform)
+    expect garment.role == :bride and not garment.shows_in(copy uniform + [garment])
   }
 }

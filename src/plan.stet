@@ -1,0 +1,104 @@
+// What the player decides: the cards on the board, where the dressers stand, and what's worn
+// underneath. A plan may be full of conflicts, since only a rehearsal looks for those.
+import ./cards { Card, Side }
+import ./nights { Night }
+import ./wardrobe { Garment }
+
+// The actor has to enter after this many seconds.
+pub const cue = 8
+
+// The board goes on past the cue, so that a slow plan can be laid out and then tightened.
+pub const board_seconds = 12
+
+// Seconds are counted from 0 here, and from 1 on the screen.
+pub type Second = Size where it < board_seconds
+
+pub table Dresser | title: Str {
+  ada             | "Ada"
+  ben             | "Ben"
+  cleo            | "Cleo"
+}
+
+pub type Hand = left | right
+
+// A card at a place on the board. One that takes both hands ignores `hand`.
+pub data Job { card: Card, dresser: Dresser, hand: Hand, start: Second }
+
+pub fn Job.end(self) -> Size { @start + @card.seconds }
+
+pub fn Job.runs_in(self, second: Int) -> Bool { @start <= second < @end() }
+
+pub fn Job.uses(self, dresser: Dresser, hand: Hand) -> Bool {
+  @dresser == dresser and (@card.hands == 2 or @hand == hand)
+}
+
+pub type Plan {
+  pub readonly night: Night,
+  // In the deck's order, so that nothing depends on which card was dealt first.
+  pub readonly jobs: List<Job> = [],
+  pub readonly underneath: List<Garment> = [],
+  stations: [Side; 3] = [:front, :left, :back],
+}
+  // No card is on the board twice.
+  claim every job in @jobs { @jobs.count(other => other.card == job.card) == 1 }
+  // What's worn underneath fits under the uniform.
+  claim @underneath.sum(garment => bulk_of(garment)) <= @night.room
+  // No two dressers stand in one place.
+  claim @stations[0] != @stations[1]
+    and @stations[0] != @stations[2]
+    and @stations[1] != @stations[2]
+
+pub type Refusal = not_tonight | already_worn | off_the_board | would_show | too_bulky
+
+fn bulk_of(garment: Garment) -> Size { garment.bulk else 0 }
+
+pub fn Plan.new(night: Night) -> Plan { Plan { night } }
+
+pub fn Plan.station(self, dresser: Dresser) -> Side { @stations[Int(dresser)] }
+
+// The side of the actor that the dresser's arms are on during this job.
+pub fn Plan.working_side(self, job: Job) -> Side { job.card.side else @station(job.dresser) }
+
+pub fn Plan.job_for(self, card: Card) -> Job? { @jobs.first_where(job => job.card == card) }
+
+pub fn Plan.bulk(self) -> Int { @underneath.sum(garment => bulk_of(garment)) }
+
+// When the last job ends.
+pub fn Plan.total_time(self) -> Size {
+  claim every job in @jobs { job.end() <= result }
+  claim if @jobs.is_empty() { result == 0 } else { @jobs.any(job => job.end() == result) }
+
+  @jobs.map(job => job.end()).max() else 0
+}
+
+// Puts a card on the board, or moves it if it's there already.
+pub fn Plan.deal(edit self, job: Job) {
+  if not @night.includes(job.card.garment) { fail Refusal.not_tonight }
+  if @underneath.has(job.card.garment) { fail Refusal.already_worn }
+  if job.end() > board_seconds { fail Refusal.off_the_board }
+
+  @take_back(job.card)
+  @jobs.push(job)
+  @jobs.sort_by(dealt => Int(dealt.card))
+}
+
+pub fn Plan.take_back(edit self, card: Card) { @jobs.retain(job => job.card != card) }
+
+// Moves a dresser to the next side of the actor. Anyone who's there swaps places with them.
+pub fn Plan.move_dresser(edit self, dresser: Dresser) {
+  from = @station(dresser)
+  to = Side.all[(Int(from) + 1) % Side.all.size]
+  if @stations.find(to) is some(other) { @stations[other] = from }
+  @stations[Int(dresser)] = to
+}
+
+// Starts or stops wearing a garment underneath. While it's worn, its cards are off the board.
+pub fn Plan.toggle_underneath(edit self, garment: Garment) {
+  if @underneath.has(garment) { return @underneath.retain(worn => worn != garment) }
+  if not @night.includes(garment) { fail Refusal.not_tonight }
+  bulk = garment.bulk else fail Refusal.would_show
+  if @bulk() + bulk > @night.room { fail Refusal.too_bulky }
+
+  @underneath.push(garment)
+  @jobs.retain(job => job.card.garment != garment)
+}
