@@ -26,3 +26,58 @@ pub fn attempt(edit plan: Plan, change: Change) {
     :toggle(garment) => plan.toggle_underneath(garment) catch _ {}
   }
 }
+
+// A winning plan for each night.
+pub fn solution(night: Night) -> Plan {
+  var plan = Plan(night)
+  for change in solution_steps(night) { attempt(edit plan, change) }
+  plan
+}
+
+pub fn solution_steps(night: Night) -> List<Change> {
+  setup: List<Change> = match night {
+    :tech => []
+    :dress => [:toggle(:corset)]
+    // This leaves Ben on the right and Cleo at the back.
+    :opening => [:toggle(:corset), :toggle(:gloves), :move(:cleo), :move(:ben), :move(:ben)]
+  }
+
+  setup + solution_jobs(night).map(dealt => Change.deal(dealt))
+}
+
+fn solution_jobs(night: Night) -> List<Job> {
+  every_night: List<Job> = [
+    job(:unstrap_helmet, :ada, 0),
+    job(:helmet_off, :cleo, 1),
+    job(:unbuckle_belt, :ada, 1),
+    job(:belt_off, if night == :opening { :cleo } else { :ben }, 2),
+    job(:unbutton_coat, :ada, 2),
+    job(:coat_off, :cleo, 3),
+    job(:gown_on, :ada, 4),
+    job(:zip_gown, :cleo, 6),
+  ]
+  tonight: List<Job> = match night {
+    :tech => [job(:veil_on, :ada, 6)]
+    :dress => [
+      job(:left_boot_off, :ben, 0),
+      job(:right_boot_off, :cleo, 1, :right),
+      job(:left_slipper_on, :ben, 2, :right),
+      job(:right_slipper_on, :ada, 3),
+      job(:pearls_on, :cleo, 6, :right),
+      job(:veil_on, :ada, 6),
+    ]
+    :opening => [
+      job(:gauntlets_off, :ada, 0, :right),
+      job(:left_boot_off, :cleo, 0),
+      job(:right_boot_off, :cleo, 1, :right),
+      job(:wig_on, :ben, 2),
+      job(:left_slipper_on, :cleo, 2, :right),
+      job(:pearls_on, :cleo, 6, :right),
+      job(:right_slipper_on, :ada, 6),
+      job(:hand_bouquet, :ada, 6, :right),
+      job(:veil_on, :ada, 7),
+    ]
+  }
+
+  every_night + tonight
+}

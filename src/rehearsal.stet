@@ -1,0 +1,124 @@
+// Runs a plan: what the actor wears at each second, and how the entrance goes.
+import ./cards { Card }
+import ./conflicts { Conflict, earliest_conflict, is_calm, is_done, is_worn }
+import ./plan { Plan, Second, cue }
+import ./wardrobe { Garment, Part }
+
+// `worn` runs from the skin outward. `loose` has those that are worn with a fastener undone.
+pub data Outfit { worn: List<Garment>, loose: List<Garment> }
+
+// A way in which an outfit isn't the bride's.
+pub type Flaw = missing(Garment) | undone(Garment) | showing(Garment)
+
+pub type Verdict = on_cue | late | unfinished | stopped(Conflict)
+
+pub type Rehearsal { pub readonly plan: Plan, pub readonly conflict: Conflict? }
+  claim @conflict == earliest_conflict(@plan)
+
+pub fn Rehearsal.new(plan: Plan) -> Rehearsal {
+  Rehearsal { plan, conflict: earliest_conflict(plan) }
+}
+
+// The dressers freeze at a conflict, so nothing changes after it.
+fn Rehearsal.progress(self, second: Size) -> Size {
+  if @conflict is some(conflict) { min(second, conflict.second) } else { second }
+}
+
+fn is_loose(plan: Plan, garment: Garment, second: Size) -> Bool {
+  not plan.underneath.has(garment) and Card.all.any(card => {
+    card.garment == garment and match card.action {
+      :unfasten => is_done(plan, card, second)
+      :fasten => not is_done(plan, card, second)
+      :take_off | :put_on => false
+    }
+  })
+}
+
+// What the actor wears after this many seconds.
+pub fn Rehearsal.outfit_after(self, seconds: Size) -> Outfit {
+  claim every garment: Garment {
+    result.worn.has(garment) == is_worn(@plan, garment, @progress(seconds))
+  }
+
+  reached = @progress(seconds)
+  worn = Garment.all.filter(garment => is_worn(@plan, garment, reached))
+  Outfit { worn, loose: worn.filter(garment => is_loose(@plan, garment, reached)) }
+}
+
+// The harm: whatever the plan, no garment ever vanishes from under another.
+pub proof fn nothing_comes_off_from_under(
+  rehearsal: Rehearsal,
+  seconds: Second,
+  inner: Garment,
+  outer: Garment,
+  part: Part,
+) {
+  require rehearsal.outfit_after(seconds).worn.has(inner)
+  require rehearsal.outfit_after(seconds).worn.has(outer)
+  require Int(inner) < Int(outer), inner.parts.has(part), outer.parts.has(part)
+
+  claim rehearsal.outfit_after(seconds + 1).worn.has(inner)
+
+  if rehearsal.progress(seconds + 1) > seconds {
+    stays_on_while_covered(rehearsal.plan, seconds, inner, outer, part)
+  }
+}
+
+proof fn stays_on_while_covered(
+  plan: Plan,
+  second: Second,
+  inner: Garment,
+  outer: Garment,
+  part: Part,
+) {
+  require is_calm(plan, second), is_worn(plan, inner, second), is_worn(plan, outer, second)
+  require Int(inner) < Int(outer), inner.parts.has(part), outer.parts.has(part)
+
+  claim is_worn(plan, inner, second + 1)
+
+  prove every card: Card {
+    if card.garment == inner and card.moves_garment() { card.is_blocked_by(outer) }
+  }
+
+  prove every job in plan.jobs {
+    if job.card.garment == inner and job.card.moves_garment() { not job.runs_in(second) }
+  }
+}
+
+spec fn Outfit.suits_bride(self, garment: Garment) -> Bool {
+  match garment.role {
+    :bride => @worn.has(garment) and not @loose.has(garment)
+    :soldier => not garment.shows_in(@worn)
+  }
+}
+
+fn Outfit.flaw(self, garment: Garment) -> Flaw? {
+  claim (result is none) == @suits_bride(garment)
+
+  match garment.role {
+    :soldier => if garment.shows_in(@worn) { :showing(garment) } else { none }
+    :bride if not @worn.has(garment) => :missing(garment)
+    :bride => if @loose.has(garment) { :undone(garment) } else { none }
+  }
+}
+
+spec fn Rehearsal.is_bride_after(self, seconds: Size) -> Bool {
+  every garment in @plan.night.garments() { @outfit_after(seconds).suits_bride(garment) }
+}
+
+pub fn Rehearsal.flaws_after(self, seconds: Size) -> List<Flaw> {
+  claim result.is_empty() == @is_bride_after(seconds)
+
+  outfit = @outfit_after(seconds)
+  @plan.night.garments().filter_map(garment => outfit.flaw(garment))
+}
+
+pub fn Rehearsal.verdict(self) -> Verdict {
+  claim (result is :on_cue)
+    == (@conflict is none and @plan.total_time() <= cue and @is_bride_after(cue))
+
+  if @conflict is some(conflict) { return :stopped(conflict) }
+  total = @plan.total_time()
+  if not @flaws_after(max(total, cue)).is_empty() { return :unfinished }
+  if total > cue { :late } else { :on_cue }
+}
