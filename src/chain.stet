@@ -1,0 +1,91 @@
+// The chain of jobs that sets a plan's total time.
+import ./conflicts { Clash, clash }
+import ./plan { Job, Plan }
+
+// Why a job has to wait for an earlier one.
+pub type Reason = fastener | layers | clash(Clash)
+
+// `idle` is how long the job waits for nothing, after the one before it or the actor's exit.
+pub data Link { job: Job, reason: Reason?, idle: Size }
+
+// Returns why `later` couldn't start before `earlier` ends, if it starts after that.
+fn reason_to_wait(plan: Plan, earlier: Job, later: Job) -> Reason? {
+  if earlier.end() > later.start { return none }
+  if later.card.needs(earlier.card) { return :fastener }
+
+  uncovers = earlier.card.action == :take_off and later.card.is_blocked_by(earlier.card.garment)
+  goes_under = later.card.action == :put_on and earlier.card.is_blocked_by(later.card.garment)
+  if uncovers or goes_under { return :layers }
+
+  :clash(try clash(plan, earlier, later))
+}
+
+fn holds_up(plan: Plan, earlier: Job, later: Job) -> Bool {
+  reason_to_wait(plan, earlier, later) is not none
+}
+
+// The chain starts with a job that nothing holds up, and each of the others is held up by the job
+// before it, and by none that ends later than that.
+spec fn is_chain(plan: Plan, chain: [Job]) -> Bool {
+  every at, job in chain {
+    plan.jobs.has(job)
+      and (at == 0 or holds_up(plan, chain[at - 1], job))
+      and every other in plan.jobs {
+        if holds_up(plan, other, job) { at > 0 and other.end() <= chain[at - 1].end() }
+      }
+  }
+}
+
+fn work(chain: [Job]) -> Int { chain.sum(job => job.card.seconds) }
+
+// Returns a chain that ends with whichever of `candidates` ends last. Of several, it's the one with
+// the most work in it, so that it only has idle time if the plan really has some to spare.
+fn chain_to_latest(plan: Plan, candidates: [Job]) -> List<Job> {
+  proved require every job in candidates { plan.jobs.has(job) }
+  claim is_chain(plan, result)
+  claim result.is_empty() == candidates.is_empty()
+  claim if result.last() is some(last) {
+    candidates.has(last) and every job in candidates { job.end() <= last.end() }
+  }
+
+  end = candidates.map(job => job.end()).max() else return []
+  var best = List<Job>()
+  for at, job in candidates {
+    invariant is_chain(plan, best)
+    invariant best.is_empty() == candidates[..at].all(done => done.end() < end)
+    invariant if best.last() is some(last) { candidates.has(last) and last.end() == end }
+
+    if job.end() < end { continue }
+    chain = chain_to_latest(plan, plan.jobs.filter(other => holds_up(plan, other, job))) + [job]
+    if best.is_empty() or work(chain) > work(best) { best = chain }
+  }
+
+  best
+}
+
+fn critical_jobs(plan: Plan) -> List<Job> {
+  claim is_chain(plan, result)
+  claim if result.last() is some(last) {
+    last.end() == plan.total_time()
+  } else {
+    plan.jobs.is_empty()
+  }
+
+  chain_to_latest(plan, plan.jobs)
+}
+
+pub fn critical_chain(plan: Plan) -> List<Link> {
+  var links = List<Link>()
+  for job in critical_jobs(plan) {
+    links.push(match links.last()?.job {
+      none => Link { job, reason: none, idle: job.start }
+      some(before) => Link {
+        job,
+        reason: reason_to_wait(plan, before, job),
+        idle: job.start - before.end(),
+      }
+    })
+  }
+
+  links
+}
