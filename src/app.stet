@@ -17,6 +17,8 @@ pub type App {
   // Why the last thing that the player tried wasn't done.
   pub readonly refusal: Refusal? = none,
   last_dealt: Job? = none,
+  // Earlier plans, oldest first, for undo.
+  past: List<Plan> = [],
 }
 
 pub fn App.new(night: Night) -> App { App { plan: Plan(night) } }
@@ -80,26 +82,59 @@ pub fn App.pick_up(edit self, card: Card) {
   require @plan.night.includes(card.garment)
 
   @select(card)
+  if @plan.underneath.has(card.garment) {
+    @mode = :choosing
+    @refusal = :already_worn
+    return
+  }
+
   @mode = :holding(@plan.job_for(card) else match @last_dealt {
     some(last) => nearest_place(card, lane(last.dresser, last.hand), last.end())
     none => nearest_place(card, 0, 0)
   })
 }
 
-pub fn App.put_down(edit self) {
-  :holding(job) = @mode else return
-  @mode = :choosing
-  @plan.deal(job) catch refusal {
+// Every change to the plan goes through here, so that it can be undone.
+fn App.revise(edit self, change: fn(edit Plan) fails Refusal) {
+  var revised = copy @plan
+  change(edit revised) catch refusal {
     @refusal = refusal
     return
   }
 
+  @refusal = none
+  if revised != @plan { @past.push(replace(edit @plan, revised)) }
+}
+
+pub fn App.put_down(edit self) {
+  :holding(job) = @mode else return
+  @mode = :choosing
+  @revise((edit plan) => plan.deal(job))
   @last_dealt = job
 }
 
-pub fn App.back_to_deck(edit self) { @mode = :choosing }
+pub fn App.back_to_deck(edit self) {
+  @mode = :choosing
+  @refusal = none
+}
 
 pub fn App.take_back(edit self) {
+  card = @selected
   @mode = :choosing
-  @plan.take_back(@selected)
+  @revise((edit plan) => plan.take_back(card))
+}
+
+pub fn App.toggle_underneath(edit self) {
+  garment = @selected.garment
+  @mode = :choosing
+  @revise((edit plan) => plan.toggle_underneath(garment))
+}
+
+pub fn App.move_dresser(edit self, dresser: Dresser) {
+  @revise((edit plan) => plan.move_dresser(dresser))
+}
+
+pub fn App.undo(edit self) {
+  @back_to_deck()
+  if @past.pop() is some(earlier) { @plan = earlier }
 }

@@ -4,6 +4,7 @@ import extra/tui { Style }
 import ./app { App, Direction }
 import ./board
 import ./cards { Card }
+import ./plan { Dresser, Plan }
 import ./wardrobe { Role }
 import ./words
 
@@ -20,6 +21,7 @@ pub fn show(app: App) {
     board.role_color(card)
   })
 
+  ui.label(underneath_line(app.plan), style: Style { color: :green })
   ui.row(height: :fixed(deck_height), () => {
     pile(app, :soldier, "Soldier off")
     pile(app, :bride, "Bride on")
@@ -32,25 +34,38 @@ pub fn show(app: App) {
   }
 }
 
+fn underneath_line(plan: Plan) -> Text {
+  if plan.night.room == 0 { return "Underneath: nothing fits tonight" }
+
+  var line = "Underneath (bulk {plan.bulk()} of {plan.night.room}):"
+  for garment in plan.night.garments() {
+    bulk = garment.bulk else continue
+    line.add("  [{if plan.underneath.has(garment) { "w" } else { " " }}] {garment.title} {bulk}")
+  }
+
+  line
+}
+
 fn pile(app: App, role: Role, heading: Str) {
   ui.column(width: :fixed(pile_width), () => {
     ui.label("── {heading} {"─".repeat(pile_width - heading.size - 5)}", style: Style { dim: true })
     for card in app.pile(role) {
-      is_dealt = app.plan.job_for(card) is not none
-      is_selected = card == app.selected
-      style = if is_selected {
+      mark = card_mark(app.plan, card)
+      style = if card == app.selected {
         Style { color: :yellow, reverse: true }
       } else {
-        Style { dim: is_dealt }
+        Style { dim: mark is not none }
       }
 
-      ui.label(
-        "{if is_dealt { "✓" } else { " " }}{card_line(card)}",
-        style: style,
-        width: :fixed(pile_width - 1),
-      )
+      ui.label("{mark else " "}{card_line(card)}", style: style, width: :fixed(pile_width - 1))
     }
   })
+}
+
+// A card that's been dealt with has a mark.
+fn card_mark(plan: Plan, card: Card) -> Str? {
+  if plan.underneath.has(card.garment) { return "≈" }
+  if plan.job_for(card) is not none { "✓" } else { none }
 }
 
 fn card_line(card: Card) -> Text {
@@ -68,9 +83,9 @@ fn card_line(card: Card) -> Text {
 
 pub fn key_hints(app: App) -> Str {
   if app.mode is :holding(_) {
-    "arrows move the card  Enter put it down  Esc cancel  x take it back"
+    "arrows move  Enter put it down  Esc cancel  x take it back  w wear underneath"
   } else {
-    "a-u pick up  x take back  q quit"
+    "a-u pick up  w wear underneath  1-3 move dresser  z undo  q quit"
   }
 }
 
@@ -94,6 +109,12 @@ pub fn handle_keys(edit app: App) {
     if app.mode is :holding(_) { app.put_down() } else { app.pick_up(app.selected) }
   }
 
+  for dresser in Dresser.all {
+    if ui.is_pressed(:char(['1', '2', '3'][Int(dresser)])) { app.move_dresser(dresser) }
+  }
+
+  if ui.is_pressed(:char('w')) { app.toggle_underneath() }
+  if ui.is_pressed(:char('z')) { app.undo() }
   if ui.is_pressed(:escape) { app.back_to_deck() }
   if ui.is_pressed(:char('x')) or ui.is_pressed(:backspace) { app.take_back() }
 }

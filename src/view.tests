@@ -1,5 +1,6 @@
 // A Session runs the view with no terminal.
 import ./nights { Night }
+import ./plan { Plan }
 import ./samples { job }
 import ./words
 
@@ -55,6 +56,31 @@ test "Esc leaves a card where it was, and x takes it back" {
 test "cards that lie on each other are all shown" {
   var player = Player()
   expect player.press("a\rb{left}\r").contains("Ada   L !ab")
+}
+
+test "a digit moves a dresser" {
+  var player = Player()
+  expect player.press("3").contains("right R")
+  expect player.app.plan.station(:cleo) == :right
+}
+
+test "w wears the selected garment underneath, or says why not" {
+  var player = Player(:dress)
+  expect player.press("kw").contains("Underneath (bulk 2 of 2):  [w] corset 2  [ ] pearls 1")
+  expect player.press("lw").contains("no room")
+  expect player.press("ow").contains("can't be hidden")
+  expect player.press("k").contains("already worn") and player.app.mode is :choosing
+  expect player.press("w").contains("(bulk 0 of 2)")
+}
+
+test "z undoes each change, and skips those that changed nothing" {
+  var player = Player(:dress)
+  _ = player.press("k\r")
+  dealt = copy player.app.plan
+  _ = player.press("k\r1kwowaxzz")
+  expect player.app.plan == dealt
+  _ = player.press("zz")
+  expect player.app.plan == Plan(:dress)
 }
 
 test "every card's details fit on the screen" {

@@ -51,7 +51,7 @@ pub fn card_details(card: Card, night: Night) -> Text {
 
   covers = night.garments().filter(outer => card.is_blocked_by(outer))
   if not covers.is_empty() {
-    text.add("\nNot while wearing: {covers.map(outer => outer.title).join(", ")}.")
+    text.add(" Not while wearing: {covers.map(outer => outer.title).join(", ")}.")
   }
 
   text
@@ -72,7 +72,6 @@ test "every card has a key of its own" {
 test "a card's details name only tonight's garments" {
   expect card_details(:coat_off, :tech) == """
     coat off: 1s, both hands, at the actor's back, actor's arms down.
-    Takes the neck, chest, arms, hands, waist. Comes after "unbutton coat".
-    Not while wearing: sword belt.
+    Takes the neck, chest, arms, hands, waist. Comes after "unbutton coat". Not while wearing: sword belt.
     """
 }
