@@ -1,0 +1,94 @@
+// Puts a rehearsal's findings into words.
+import ./cards { Card }
+import ./chain { Link, Reason }
+import ./conflicts { Clash, Conflict, Obstacle }
+import ./plan { Job, Plan, cue }
+import ./rehearsal { Flaw, Rehearsal }
+import ./words { title }
+
+// With more than this, the verdict wouldn't fit on two lines.
+const max_flaws_named = 3
+
+pub fn verdict(rehearsal: Rehearsal) -> Text {
+  total = rehearsal.plan.total_time()
+  at_entrance = flaws(rehearsal.flaws_after(cue))
+  match rehearsal.verdict() {
+    :on_cue => "ON CUE! The bride is ready in {total}s, and walks on to a gasp from the house."
+    :late => "LATE by {total - cue}s. The change takes {total}s. At the entrance: {at_entrance}."
+    :unfinished => "NOT A BRIDE YET. No conflicts, but at the entrance: {at_entrance}."
+    :stopped(found) => "CONFLICT in second {found.second + 1}: {conflict(rehearsal.plan, found)}."
+  }
+}
+
+fn flaws(found: [Flaw]) -> Text {
+  named = found.first_items(max_flaws_named)
+    .map(flaw => match flaw {
+      :missing(garment) => "no {garment.title}"
+      :undone(garment) => "{garment.title} undone"
+      :showing(garment) => "{garment.title} showing"
+    })
+    .join(", ")
+  if found.size > max_flaws_named {
+    "{named}, and {found.size - max_flaws_named} more"
+  } else {
+    named
+  }
+}
+
+fn quoted(card: Card) -> Text { "\"{title(card)}\"" }
+
+fn conflict(plan: Plan, found: Conflict) -> Text {
+  match found.cause {
+    :obstacle(job, reason) => obstacle(plan, job, reason)
+    :clash(a, b, reason) => clash(a, b, reason)
+  }
+}
+
+fn obstacle(plan: Plan, job: Job, reason: Obstacle) -> Text {
+  (card, dresser) = (quoted(job.card), job.dresser.title)
+  (side, station) = (plan.working_side(job), plan.station(job.dresser))
+  match reason {
+    :far_side => "{card} is at the actor's {side}, which {dresser} can't reach from the {station}"
+    :needs_both_hands => "{card} takes both hands at the actor's {side}, and from the {station} {dresser} can only get one there"
+    :waits_for(earlier) => "{card} can't start until {quoted(earlier)} is done"
+    :covered_by(outer) => "{card} can't be done with the {outer.title} in the way"
+  }
+}
+
+fn clash(a: Job, b: Job, reason: Clash) -> Text {
+  both = "{quoted(a.card)} and {quoted(b.card)}"
+  match reason {
+    :same_hand(hand) => "{both} both need {a.dresser.title}'s {hand} hand"
+    :same_part(part) => "{both} both need the actor's {part.title}"
+    :opposite_poses => {
+      (up, down) = if a.card.pose == :up { (a.card, b.card) } else { (b.card, a.card) }
+      "{quoted(up)} needs the actor's arms up, and {quoted(down)} needs them down"
+    }
+    :tangled_arms(side) =>
+      "{a.dresser.title} and {b.dresser.title} tangle arms at the actor's {side}, over {both}"
+  }
+}
+
+// One line of the chain: when the job runs, and why it doesn't run sooner.
+pub fn link(link: Link) -> Text {
+  job = link.job
+  seconds = if job.card.seconds == 1 { "{job.end()}" } else { "{job.start + 1}-{job.end()}" }
+  why = match link.reason {
+    _ if link.idle > 0 => "could be {link.idle}s sooner"
+    some(reason) => "waits: {wait(job, reason)}"
+    none => ""
+  }
+
+  "{seconds.pad_start(5)} {words.face(job.card).key} {title(job.card).pad_end(16)} {why}"
+}
+
+fn wait(job: Job, reason: Reason) -> Text {
+  match reason {
+    :fastener => if job.card.action == :fasten { "garment" } else { "fastener" }
+    :layers => "layers"
+    :clash(:same_hand(_)) => "{job.dresser.title}'s hand"
+    :clash(:same_part(part)) => part.title
+    :clash(:opposite_poses) => "arms up/down"
+    :clash(:tangled_arms(side)) => "room at {side}"
+  }
+}

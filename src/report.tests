@@ -1,0 +1,43 @@
+import ./chain { critical_chain }
+import ./samples { job, plan_of, solution }
+
+fn verdict_on(jobs: [Job]) -> Text { verdict(Rehearsal(plan_of(jobs))) }
+
+test "each obstacle is explained" {
+  expect verdict_on([job(:unstrap_helmet, :cleo, 0)])
+    == `CONFLICT in second 1: "unstrap helmet" is at the actor's front, which Cleo can't reach from the back.`
+  expect verdict_on([job(:unbutton_coat, :ben, 1)])
+    .contains("at the actor's front, and from the left Ben can only get one there")
+  expect verdict_on([job(:helmet_off, :cleo, 0)]).contains(`until "unstrap helmet" is done`)
+  expect verdict_on([job(:veil_on, :ada, 0)]).contains("with the helmet in the way")
+}
+
+test "each clash is explained" {
+  strap = job(:unstrap_helmet, :ada, 0)
+  expect verdict_on([strap, job(:gauntlets_off, :ada, 0)])
+    == `CONFLICT in second 1: "unstrap helmet" and "gauntlets off" both need Ada's left hand.`
+  expect verdict_on([job(:left_boot_off, :ben, 0), job(:right_boot_off, :ada, 0)])
+    .contains("both need the actor's legs")
+  expect verdict_on([strap, job(:gauntlets_off, :ben, 0)])
+    .contains("Ada and Ben tangle arms at the actor's front")
+  expect verdict_on([job(:unbuckle_belt, :ada, 0), job(:gauntlets_off, :ben, 0)])
+    .contains(`"unbuckle belt" needs the actor's arms up, and "gauntlets off" needs them down`)
+}
+
+test "a plan with no conflict is judged at the entrance" {
+  var plan = solution(:tech)
+  expect verdict(Rehearsal(plan)).starts_with("ON CUE! The bride is ready in 7s")
+  plan.deal(job(:veil_on, :ada, 9))
+  expect verdict(Rehearsal(plan)) == "LATE by 2s. The change takes 10s. At the entrance: no veil."
+  expect verdict(Rehearsal(Plan(:tech)))
+    .ends_with("breeches showing, no gown, coat showing, and 3 more.")
+}
+
+test "a line of the chain has the seconds, the card and the reason" {
+  plan = plan_of([job(:unstrap_helmet, :ada, 2), job(:helmet_off, :cleo, 3), job(:wig_on, :ben, 4)])
+  expect critical_chain(plan).map(each_link => link(each_link)) == [
+    "    3 a unstrap helmet   could be 2s sooner",
+    "    4 b helmet off       waits: fastener",
+    "  5-6 n wig on           waits: layers",
+  ]
+}
