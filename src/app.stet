@@ -3,6 +3,7 @@
 import ./cards { Card }
 import ./nights { Night }
 import ./plan { Dresser, Hand, Job, Plan, Refusal, board_seconds }
+import ./playback { Playback }
 import ./wardrobe { Role }
 
 pub type Direction = up | down | left | right
@@ -16,6 +17,8 @@ pub type App {
   pub readonly mode: Mode = :choosing,
   // Why the last thing that the player tried wasn't done.
   pub readonly refusal: Refusal? = none,
+  // The rehearsal that's on the screen, if the player has asked for one.
+  pub playback: Playback? = none,
   last_dealt: Job? = none,
   // Earlier plans, oldest first, for undo.
   past: List<Plan> = [],
@@ -137,4 +140,16 @@ pub fn App.move_dresser(edit self, dresser: Dresser) {
 pub fn App.undo(edit self) {
   @back_to_deck()
   if @past.pop() is some(earlier) { @plan = earlier }
+}
+
+// A card that's held is put down first, since the player sees it on the board.
+pub fn App.rehearse(edit self) {
+  @put_down()
+  @playback = Playback(@plan)
+}
+
+// After a conflict, its card is selected, ready to be moved.
+pub fn App.leave_rehearsal(edit self) {
+  playback = @playback.take() else return
+  if playback.culprits().last() is some(card) { @select(card) }
 }

@@ -14,11 +14,12 @@ pub fn role_color(card: Card) -> Color {
   if card.garment.role == :soldier { :red } else { :white }
 }
 
-// `held` is drawn over the rest, in place of its card's job in the plan.
-pub fn show(plan: Plan, held: Job?, color_of: fn(Card) -> Color) {
+// `held` is drawn over the rest, in place of its card's job in the plan. `playhead` is a second to
+// mark.
+pub fn show(plan: Plan, color_of: fn(Card) -> Color, held: Job? = none, playhead: Int? = none) {
   jobs = plan.jobs.filter(job => job.card != held?.card)
   ui.canvas(height: :fixed(height), (edit frame) => {
-    draw_grid(edit frame, plan)
+    draw_grid(edit frame, plan, playhead)
     for job in jobs {
       draw_job(edit frame, job, Style { color: color_of(job.card) })
     }
@@ -34,12 +35,13 @@ fn column_of(second: Int) -> Int { label_width + second * cell_width }
 
 fn row_of(dresser: Dresser, hand: Hand) -> Int { 1 + lane(dresser, hand) }
 
-fn draw_grid(edit frame: Frame, plan: Plan) {
+fn draw_grid(edit frame: Frame, plan: Plan, playhead: Int?) {
   frame.put(0, 0, "second", Style { dim: true })
   for second in 0..board_seconds {
-    heading = if second == cue { "┃late" } else { "{second + 1}" }
+    heading = if second == cue { "┃{second + 1}" } else { "{second + 1}" }
     color: Color = if second < cue { :usual } else { :red }
-    frame.put(column_of(second), 0, heading, Style { color, bold: second < cue })
+    style = Style { color, bold: true, reverse: playhead == second }
+    frame.put(column_of(second), 0, heading.pad_end(cell_width), style)
     for row in 1..height {
       frame.put(column_of(second), row, if second == cue { "┃" } else { "·" }, Style {
         color,

@@ -15,12 +15,11 @@ const deck_height = 11
 
 pub fn show(app: App) {
   held = if app.mode is :holding(job) { some(job) } else { none }
-  board.show(app.plan, held, card => if card == app.selected {
-    :yellow
-  } else {
-    board.role_color(card)
-  })
-
+  board.show(
+    app.plan,
+    card => if card == app.selected { :yellow } else { board.role_color(card) },
+    held,
+  )
   ui.label(underneath_line(app.plan), style: Style { color: :green })
   ui.row(height: :fixed(deck_height), () => {
     pile(app, :soldier, "Soldier off")
@@ -85,7 +84,7 @@ pub fn key_hints(app: App) -> Str {
   if app.mode is :holding(_) {
     "arrows move  Enter put it down  Esc cancel  x take it back  w wear underneath"
   } else {
-    "a-u pick up  w wear underneath  1-3 move dresser  z undo  q quit"
+    "a-u pick up  w underneath  1-3 dressers  Space rehearse  z undo  q quit"
   }
 }
 
@@ -113,6 +112,7 @@ pub fn handle_keys(edit app: App) {
     if ui.is_pressed(:char(['1', '2', '3'][Int(dresser)])) { app.move_dresser(dresser) }
   }
 
+  if ui.is_pressed(:char(' ')) { app.rehearse() }
   if ui.is_pressed(:char('w')) { app.toggle_underneath() }
   if ui.is_pressed(:char('z')) { app.undo() }
   if ui.is_pressed(:escape) { app.back_to_deck() }

@@ -3,6 +3,7 @@ import extra/term_ui as ui
 import extra/tui { Style }
 import ./app { App }
 import ./planning
+import ./watching
 
 const min_columns = 80
 const min_rows = 24
@@ -17,13 +18,20 @@ pub fn show(edit app: App) {
     }
   })
 
-  planning.handle_keys(edit app)
+  if edit app.playback is some(playback) {
+    watching.handle_keys(edit playback)
+    if ui.is_pressed(:char(' ')) or ui.is_pressed(:escape) { app.leave_rehearsal() }
+  } else {
+    planning.handle_keys(edit app)
+  }
+
   if ui.is_pressed(:char('q')) { ui.quit() }
 }
 
 fn screen(app: App) {
   ui.label("EIGHT SECONDS IN THE WINGS", style: Style { bold: true })
-  planning.show(app)
+  if app.playback is some(playback) { watching.show(playback) } else { planning.show(app) }
   ui.spacer()
-  ui.label(planning.key_hints(app), style: Style { color: :cyan })
+  hints = if app.playback is none { planning.key_hints(app) } else { watching.key_hints }
+  ui.label(hints, style: Style { color: :cyan })
 }

@@ -1,7 +1,7 @@
 // A Session runs the view with no terminal.
 import ./nights { Night }
-import ./plan { Plan }
-import ./samples { job }
+import ./plan { Job, Plan }
+import ./samples { job, solution_steps }
 import ./words
 
 const up = "\x1b[A"
@@ -21,6 +21,42 @@ fn Player.press(edit self, keys: Str = "") -> Text {
   @session.send_keys(keys)
   edit app = @app
   @session.render((edit provider) => with ui.View = edit provider { show(edit app) }).text()
+}
+
+fn Player.wait(edit self, half_seconds: Int) -> Text {
+  for _ in 0..half_seconds {
+    @session.advance(500ms)
+    _ = @press()
+  }
+
+  @press()
+}
+
+// Picks a card up, takes it to the board's corner, and from there to its place.
+fn Player.deal(edit self, dealt: Job) {
+  rows = if dealt.card.hands == 2 {
+    Int(dealt.dresser)
+  } else {
+    Int(dealt.dresser) * 2 + Int(dealt.hand)
+  }
+
+  _ = @press("{words.face(dealt.card).key}{up.repeat(5)}{left.repeat(11)}")
+  _ = @press("{down.repeat(rows)}{right.repeat(dealt.start)}\r")
+}
+
+fn Player.solve(edit self) {
+  for change in solution_steps(@app.plan.night) {
+    match change {
+      :deal(dealt) => @deal(dealt)
+      :take_back(card) => _ = @press("{words.face(card).key}x")
+      :move(dresser) => _ = @press("{Int(dresser) + 1}")
+      :toggle(garment) => {
+        card = @app.plan.night.cards().first_where(card => card.garment == garment)
+          else panic("it has a card")
+        _ = @press("{words.face(card).key}w")
+      }
+    }
+  }
 }
 
 test "a card is picked up by its key, moved with the arrows and put down" {
@@ -81,6 +117,63 @@ test "z undoes each change, and skips those that changed nothing" {
   expect player.app.plan == dealt
   _ = player.press("zz")
   expect player.app.plan == Plan(:dress)
+}
+
+test "every night can be won from the keyboard" {
+  var player = Player(each(Night.all))
+  player.solve()
+  expect player.press(" ").contains("ON CUE!")
+}
+
+test "nothing runs until it's asked for, and a rehearsal leaves the plan alone" {
+  var player = Player()
+  _ = player.press("b\r")
+  planned = copy player.app.plan
+  expect not player.wait(100).contains("CONFLICT") and player.app.playback is none
+
+  expect player.press(" ").contains("CONFLICT in second 1")
+  _ = player.press("axw1z\r{left}")
+  expect player.press(" ").contains("Soldier off") and player.app.plan == planned
+}
+
+test "a rehearsal plays up to the entrance, and can be stepped through" {
+  var player = Player()
+  player.solve()
+  expect player.press(" ").contains("Leaving the stage")
+  after_one = player.wait(1)
+  expect after_one.contains("After 1s") and after_one.contains("helmet (undone)")
+  entrance = player.wait(20)
+  expect entrance.contains("THE ENTRANCE") and entrance.contains("breeches (covered)")
+  expect player.press(right) == entrance
+  expect player.press(left.repeat(2)).contains("gown (undone)")
+  expect player.wait(5).contains("After 6s")
+  expect player.press("\r") == entrance
+}
+
+test "a late change can be followed past the entrance" {
+  var player = Player()
+  player.solve()
+  player.deal(job(:veil_on, :ada, 9))
+  expect player.press(" \r{right.repeat(5)}").contains("After 10s")
+}
+
+test "a held card takes part in the rehearsal, and a conflict's card is then selected" {
+  var player = Player()
+  expect player.press("b\rc{up} \r").contains("THE ENTRANCE (dressers stuck)")
+  expect player.app.plan.jobs.size == 2
+  _ = player.press(escape)
+  expect player.app.selected == :helmet_off
+}
+
+test "the longest chain fits on the screen" {
+  var player = Player(:opening)
+  for second, card in Night.opening.cards().filter(card => card.seconds == 1).first_items(12) {
+    player.deal(job(card, :ada, second))
+  }
+
+  screen = player.press(" ")
+  expect screen.contains("1 a unstrap helmet") and screen.contains("12 s right slipper on")
+  expect not screen.contains("…")
 }
 
 test "every card's details fit on the screen" {
