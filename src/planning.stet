@@ -4,7 +4,9 @@ import extra/tui { Style }
 import ./app { App, Direction }
 import ./board
 import ./cards { Card }
+import ./figure
 import ./plan { Dresser, Plan }
+import ./rehearsal { exit_outfit }
 import ./wardrobe { Role }
 import ./words
 
@@ -24,6 +26,7 @@ pub fn show(app: App) {
   ui.row(height: :fixed(deck_height), () => {
     pile(app, :soldier, "Soldier off")
     pile(app, :bride, "Bride on")
+    figure.show(exit_outfit(app.plan), app.selected.pose else :down)
   })
 
   if app.refusal is some(reason) {

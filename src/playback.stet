@@ -1,5 +1,5 @@
 // A rehearsal that the player is watching, and how far they've got.
-import ./cards { Card }
+import ./cards { Card, Pose }
 import ./chain { Link, critical_chain }
 import ./plan { Plan, cue }
 import ./rehearsal { Outfit, Rehearsal }
@@ -38,6 +38,12 @@ pub fn Playback.outfit(self) -> Outfit { @rehearsal.outfit_after(@seconds) }
 
 pub fn Playback.is_frozen(self) -> Bool {
   @rehearsal.conflict is some(conflict) and @seconds > conflict.second
+}
+
+// How the actor's arms were held in the second that has just ended.
+pub fn Playback.pose(self) -> Pose {
+  needs_up = @rehearsal.plan.jobs.any(job => job.runs_in(@seconds - 1) and job.card.pose == :up)
+  if needs_up and not @is_frozen() { :up } else { :down }
 }
 
 // The cards that the conflict is about.

@@ -34,15 +34,21 @@ fn is_loose(plan: Plan, garment: Garment, second: Size) -> Bool {
   })
 }
 
+fn outfit(plan: Plan, seconds: Size) -> Outfit {
+  worn = Garment.all.filter(garment => is_worn(plan, garment, seconds))
+  Outfit { worn, loose: worn.filter(garment => is_loose(plan, garment, seconds)) }
+}
+
+// What the actor leaves the stage in, which takes no rehearsal to know.
+pub fn exit_outfit(plan: Plan) -> Outfit { outfit(plan, 0) }
+
 // What the actor wears after this many seconds.
 pub fn Rehearsal.outfit_after(self, seconds: Size) -> Outfit {
   claim every garment: Garment {
     result.worn.has(garment) == is_worn(@plan, garment, @progress(seconds))
   }
 
-  reached = @progress(seconds)
-  worn = Garment.all.filter(garment => is_worn(@plan, garment, reached))
-  Outfit { worn, loose: worn.filter(garment => is_loose(@plan, garment, reached)) }
+  outfit(@plan, @progress(seconds))
 }
 
 // The harm: whatever the plan, no garment ever vanishes from under another.
@@ -109,8 +115,8 @@ spec fn Rehearsal.is_bride_after(self, seconds: Size) -> Bool {
 pub fn Rehearsal.flaws_after(self, seconds: Size) -> List<Flaw> {
   claim result.is_empty() == @is_bride_after(seconds)
 
-  outfit = @outfit_after(seconds)
-  @plan.night.garments().filter_map(garment => outfit.flaw(garment))
+  now = @outfit_after(seconds)
+  @plan.night.garments().filter_map(garment => now.flaw(garment))
 }
 
 pub fn Rehearsal.verdict(self) -> Verdict {

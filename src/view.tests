@@ -145,7 +145,8 @@ test "a rehearsal plays up to the entrance, and can be stepped through" {
   entrance = player.wait(20)
   expect entrance.contains("THE ENTRANCE") and entrance.contains("breeches (covered)")
   expect player.press(right) == entrance
-  expect player.press(left.repeat(2)).contains("gown (undone)")
+  under_gown = player.press(left.repeat(2))
+  expect under_gown.contains("gown (undone)") and under_gown.contains(`\ │o o│ /`)
   expect player.wait(5).contains("After 6s")
   expect player.press("\r") == entrance
 }

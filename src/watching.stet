@@ -3,8 +3,10 @@ import extra/term_ui as ui
 import extra/tui { Color, Style }
 import ./board
 import ./cards { Card }
+import ./figure
 import ./plan { cue }
 import ./playback { Playback }
+import ./rehearsal { Outfit }
 import ./report
 
 // Faster than life, since a player rehearses often.
@@ -49,6 +51,13 @@ fn outfit(playback: Playback) {
   )
 
   now = playback.outfit()
+  ui.row(() => {
+    figure.show(now, playback.pose())
+    ui.column(width: :fill, () => garment_list(now))
+  })
+}
+
+fn garment_list(now: Outfit) {
   for garment in now.worn.reversed() {
     is_covered = not garment.shows_in(now.worn)
     note = if now.loose.has(garment) { " (undone)" } else if is_covered { " (covered)" } else { "" }
