@@ -11,6 +11,9 @@ pub type Direction = up | down | left | right
 // A card that's held stays where it was in the plan until it's put down.
 pub type Mode = choosing | holding(Job)
 
+// A night's work, while another night is on the screen.
+type Shelved { plan: Plan, past: List<Plan> }
+
 pub type App {
   pub readonly plan: Plan,
   pub readonly selected: Card = :unstrap_helmet,
@@ -19,9 +22,12 @@ pub type App {
   pub readonly refusal: Refusal? = none,
   // The rehearsal that's on the screen, if the player has asked for one.
   pub playback: Playback? = none,
+  // The nights that a rehearsal has been on cue for.
+  pub readonly won: Set<Night> = Set(),
   last_dealt: Job? = none,
   // Earlier plans, oldest first, for undo.
   past: List<Plan> = [],
+  shelf: Map<Night, Shelved> = Map(),
 }
 
 pub fn App.new(night: Night) -> App { App { plan: Plan(night) } }
@@ -145,11 +151,20 @@ pub fn App.undo(edit self) {
 // A card that's held is put down first, since the player sees it on the board.
 pub fn App.rehearse(edit self) {
   @put_down()
-  @playback = Playback(@plan)
+  playback = Playback(@plan)
+  if playback.rehearsal.verdict() is :on_cue { @won.add(@plan.night) }
+  @playback = playback
 }
 
 // After a conflict, its card is selected, ready to be moved.
 pub fn App.leave_rehearsal(edit self) {
   playback = @playback.take() else return
   if playback.culprits().last() is some(card) { @select(card) }
+}
+
+pub fn App.next_night(edit self) {
+  night = Night.all[(Int(@plan.night) + 1) % Night.all.size]
+  next = @shelf.swap_remove(night) else Shelved { plan: Plan(night), past: [] }
+  @shelf[@plan.night] = Shelved { plan: @plan, past: @past }
+  self = App { plan: next.plan, past: next.past, won: @won, shelf: @shelf }
 }

@@ -2,6 +2,7 @@
 import extra/term_ui as ui
 import extra/tui { Style }
 import ./app { App }
+import ./nights { Night }
 import ./planning
 import ./watching
 
@@ -25,13 +26,28 @@ pub fn show(edit app: App) {
     planning.handle_keys(edit app)
   }
 
+  if ui.is_pressed(:tab) { app.next_night() }
   if ui.is_pressed(:char('q')) { ui.quit() }
 }
 
 fn screen(app: App) {
-  ui.label("EIGHT SECONDS IN THE WINGS", style: Style { bold: true })
+  title_bar(app)
   if app.playback is some(playback) { watching.show(playback) } else { planning.show(app) }
   ui.spacer()
   hints = if app.playback is none { planning.key_hints(app) } else { watching.key_hints }
   ui.label(hints, style: Style { color: :cyan })
+}
+
+fn title_bar(app: App) {
+  ui.row(() => {
+    ui.label("EIGHT SECONDS IN THE WINGS", style: Style { bold: true })
+    ui.spacer()
+    ui.label("Tab:", style: Style { color: :cyan })
+    for night in Night.all {
+      is_tonight = night == app.plan.night
+      star = if app.won.has(night) { "★" } else { " " }
+      ui.label(" ")
+      ui.label("{star}{night.title} ", style: Style { reverse: is_tonight, dim: not is_tonight })
+    }
+  })
 }

@@ -125,6 +125,22 @@ test "every night can be won from the keyboard" {
   expect player.press(" ").contains("ON CUE!")
 }
 
+test "Tab goes around the nights, and each keeps its plan, its undo and its star" {
+  var player = Player()
+  player.solve()
+  solved = copy player.app.plan
+  expect not player.press().contains("★")
+  expect player.press(" \t").contains("★Tech run") and player.app.plan == Plan(:dress)
+
+  expect not player.press("k\r \tz").contains("★Dress") and player.app.plan == Plan(:opening)
+  _ = player.press("u\t")
+  expect player.app.plan == solved
+  _ = player.press("\t")
+  expect player.app.plan.jobs.size == 1
+  _ = player.press("z")
+  expect player.app.plan == Plan(:dress)
+}
+
 test "nothing runs until it's asked for, and a rehearsal leaves the plan alone" {
   var player = Player()
   _ = player.press("b\r")
