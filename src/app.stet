@@ -24,13 +24,15 @@ pub type App {
   pub playback: Playback? = none,
   // The nights that a rehearsal has been on cue for.
   pub readonly won: Set<Night> = Set(),
+  pub is_reading_help: Bool = false,
+  pub is_confirming_quit: Bool = false,
   last_dealt: Job? = none,
   // Earlier plans, oldest first, for undo.
   past: List<Plan> = [],
   shelf: Map<Night, Shelved> = Map(),
 }
 
-pub fn App.new(night: Night) -> App { App { plan: Plan(night) } }
+pub fn App.new(night: Night) -> App { App { plan: Plan(night), is_reading_help: true } }
 
 // One of the deck's two columns.
 pub fn App.pile(self, role: Role) -> List<Card> {
@@ -167,4 +169,9 @@ pub fn App.next_night(edit self) {
   next = @shelf.swap_remove(night) else Shelved { plan: Plan(night), past: [] }
   @shelf[@plan.night] = Shelved { plan: @plan, past: @past }
   self = App { plan: next.plan, past: next.past, won: @won, shelf: @shelf }
+}
+
+// Plans aren't saved, so this is whether quitting would lose any cards that were dealt.
+pub fn App.has_work(self) -> Bool {
+  not @plan.jobs.is_empty() or @shelf.any((_, shelved) => not shelved.plan.jobs.is_empty())
 }

@@ -87,7 +87,7 @@ pub fn key_hints(app: App) -> Str {
   if app.mode is :holding(_) {
     "arrows move  Enter put it down  Esc cancel  x take it back  w wear underneath"
   } else {
-    "a-u pick up  w underneath  1-3 dressers  Space rehearse  z undo  q quit"
+    "a-u pick up  w underneath  1-3 dressers  Space rehearse  z undo  ? help  q quit"
   }
 }
 

@@ -2,6 +2,7 @@
 import extra/term_ui as ui
 import extra/tui { Style }
 import ./app { App }
+import ./help
 import ./nights { Night }
 import ./planning
 import ./watching
@@ -19,22 +20,54 @@ pub fn show(edit app: App) {
     }
   })
 
-  if edit app.playback is some(playback) {
+  if app.is_confirming_quit { quit_dialog(edit app) } else { handle_keys(edit app) }
+}
+
+fn handle_keys(edit app: App) {
+  if ui.is_pressed(:char('q')) {
+    if app.has_work() { app.is_confirming_quit = true } else { ui.quit() }
+  }
+
+  if ui.is_pressed(:char('?')) { app.is_reading_help = not app.is_reading_help }
+  if ui.is_pressed(:tab) { app.next_night() }
+
+  if app.is_reading_help {
+    if ui.is_pressed(:enter) or is_dismissed() { app.is_reading_help = false }
+  } else if edit app.playback is some(playback) {
     watching.handle_keys(edit playback)
-    if ui.is_pressed(:char(' ')) or ui.is_pressed(:escape) { app.leave_rehearsal() }
+    if is_dismissed() { app.leave_rehearsal() }
   } else {
     planning.handle_keys(edit app)
   }
+}
 
-  if ui.is_pressed(:tab) { app.next_night() }
-  if ui.is_pressed(:char('q')) { ui.quit() }
+fn is_dismissed() -> Bool { ui.is_pressed(:char(' ')) or ui.is_pressed(:escape) }
+
+fn quit_dialog(edit app: App) {
+  ui.dialog("quit", "Quit? Your plans aren't saved.", () => {
+    if ui.is_pressed(:char('y'), help: "quit") { ui.quit() }
+    if ui.is_pressed(:char('n'), help: "keep playing") or ui.is_pressed(:escape) {
+      app.is_confirming_quit = false
+    }
+
+    ui.key_help()
+  })
 }
 
 fn screen(app: App) {
   title_bar(app)
-  if app.playback is some(playback) { watching.show(playback) } else { planning.show(app) }
+  hints = if app.is_reading_help {
+    help.show()
+    help.key_hints
+  } else if app.playback is some(playback) {
+    watching.show(playback)
+    watching.key_hints
+  } else {
+    planning.show(app)
+    planning.key_hints(app)
+  }
+
   ui.spacer()
-  hints = if app.playback is none { planning.key_hints(app) } else { watching.key_hints }
   ui.label(hints, style: Style { color: :cyan })
 }
 

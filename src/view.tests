@@ -13,7 +13,9 @@ const escape = "\x1b"
 type Player { app: App, session: ui.Session }
 
 fn Player.new(night: Night = :tech) -> Player {
-  Player { app: App(night), session: ui.Session.new((80, 24)) }
+  var player = Player { app: App(night), session: ui.Session.new((80, 24)) }
+  player.app.is_reading_help = false
+  player
 }
 
 // Types the keys, and returns what's then on the screen.
@@ -204,4 +206,31 @@ test "a screen of any size can be drawn" (columns: u8, rows: u8) {
   var player = Player()
   player.session.resize((Int(columns), Int(rows)))
   expect player.press().contains("Ada") == (columns >= 80 and rows >= 24)
+}
+
+test "the game opens on its help, which ? brings back" {
+  var player = Player { app: App(:tech), session: ui.Session.new((80, 24)) }
+  page = player.press()
+  expect page.contains("Show this page") and not page.contains("…")
+  expect player.press("a\r").contains("Soldier off") and player.app.plan.jobs.is_empty()
+  expect player.press("?") == page
+}
+
+test "q asks first if a plan would be lost, even another night's" {
+  var player = Player()
+  expect player.press("a\r\tq").contains("aren't saved") and not player.session.has_quit()
+  expect not player.press("n").contains("aren't saved") and player.app.mode is :choosing
+  _ = player.press("qy")
+  expect player.session.has_quit()
+}
+
+test "whatever keys are pressed, everything fits on the screen" (night: Night, choices: List<u8>) {
+  var player = Player(night)
+  player.solve()
+  for choice in choices {
+    events = player.session.active_events()
+    player.session.send_event(events[choice % events.size])
+    expect not player.wait(1).contains("…")
+    if player.session.has_quit() { return }
+  }
 }

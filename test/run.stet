@@ -30,9 +30,12 @@ fn main() {
   terminal = Exec.stream(child, :input) else panic("it has no terminal")
   var screen = tui.Pane.new(80, 24, 0)
   wait_for(terminal, edit screen, "EIGHT SECONDS")
-  terminal.add("a\r".bytes)
+  terminal.add("\ra\r".bytes)
   wait_for(terminal, edit screen, "✓a")
-  terminal.add("q".bytes)
+  terminal.add(" ".bytes)
+  wait_for(terminal, edit screen, "NOT A BRIDE YET")
+  wait_for(terminal, edit screen, "THE ENTRANCE")
+  terminal.add("qy".bytes)
 
   // Read to the end, since it can't end while the terminal's buffer is full.
   while tasks.limit_waits(10s, () => terminal.next()) is not none {}
