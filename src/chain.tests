@@ -43,3 +43,15 @@ test "the chain's work and idle time add up to the total" (night: Night, changes
 
   expect critical_chain(plan).sum(link => link.idle + link.job.card.seconds) == plan.total_time()
 }
+
+// Ties make the search branch, and three cards to a second on one hand makes about the most.
+test "the whole deck piled on one hand" {
+  var plan = Plan(:opening), end = 0
+  for pile in Card.all.sorted_by(card => card.seconds).chunks(3) {
+    seconds = pile[pile.size - 1].seconds
+    for card in pile { plan.deal(job(card, :ada, end + seconds - card.seconds)) }
+    end += seconds
+  }
+
+  expect plan.jobs.size == 20 and critical_chain(plan).map(link => link.idle) == List.filled(7, 0)
+}

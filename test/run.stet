@@ -1,11 +1,15 @@
 // Types into the built program, PROGRAM, on a terminal of its own, and checks what it draws.
 //
-// Keep this to starting, a key or two and quitting. Test whole screens with a ui.Session.
+// It loses the first night, and then wins it. Whole screens are tested in src/view.tests.
 import exec
 import net
 import settings
 import tasks
 import extra/tui
+
+const down = "\x1b[B"
+const right = "\x1b[C"
+const left = "\x1b[D"
 
 // Plays the program's output on `screen`, which is a terminal emulator, until that shows `text`.
 fn wait_for(terminal: net.Conn, edit screen: tui.Pane, text: Str) {
@@ -25,7 +29,6 @@ fn main() {
     input_permit: exec.any_input(),
   }
 
-  // To pass arguments, write "{program} ARG" in place of `program`.
   :started(child) = exec.start(program, options) else panic("it didn't start")
   terminal = Exec.stream(child, :input) else panic("it has no terminal")
   var screen = tui.Pane.new(80, 24, 0)
@@ -34,6 +37,8 @@ fn main() {
   wait_for(terminal, edit screen, "✓a")
   terminal.add(" ".bytes)
   wait_for(terminal, edit screen, "NOT A BRIDE YET")
+  terminal.add(" c\rf\ro{right}\rt\rp{down}{down}{left}\rb{left.repeat(6)}\rd\rg{down}\r ".bytes)
+  wait_for(terminal, edit screen, "ON CUE!")
   wait_for(terminal, edit screen, "THE ENTRANCE")
   terminal.add("qy".bytes)
 
