@@ -128,3 +128,28 @@ pub fn Rehearsal.verdict(self) -> Verdict {
   if not @flaws_after(max(total, cue)).is_empty() { return :unfinished }
   if total > cue { :late } else { :on_cue }
 }
+
+// The harm: a win never sends the actor on with a piece of the bride missing, or with anything of
+// the soldier's but the breeches, which the gown hides.
+pub proof fn a_win_is_a_whole_bride(rehearsal: Rehearsal, garment: Garment) {
+  require rehearsal.verdict() is :on_cue,
+    rehearsal.plan.night.includes(garment),
+    garment != :breeches
+
+  claim rehearsal.outfit_after(8).worn.has(garment) == (garment.role == :bride)
+
+  prove rehearsal.outfit_after(cue).suits_bride(garment)
+
+  if garment.role == :soldier {
+    nothing_hides_the_uniform(garment, rehearsal.outfit_after(cue).worn)
+  }
+}
+
+// Each of these garments is the outermost layer on the first part that it covers.
+proof fn nothing_hides_the_uniform(garment: Garment, worn: [Garment]) {
+  require garment.role == :soldier, garment != :breeches
+
+  claim garment.shows_in(worn) == worn.has(garment)
+
+  prove every outer: Garment { not outer.lies_over(garment, garment.parts[0]) }
+}
