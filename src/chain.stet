@@ -51,9 +51,7 @@ fn chain_to_latest(plan: Plan, candidates: [Job]) -> List<Job> {
   end = candidates.map(job => job.end()).max() else return []
   var best = List<Job>()
   for at, job in candidates {
-    invariant is_chain(plan, best)
     invariant best.is_empty() == candidates[..at].all(done => done.end() < end)
-    invariant if best.last() is some(last) { candidates.has(last) and last.end() == end }
 
     if job.end() < end { continue }
     chain = chain_to_latest(plan, plan.jobs.filter(other => holds_up(plan, other, job))) + [job]

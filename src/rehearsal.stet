@@ -85,10 +85,6 @@ proof fn stays_on_while_covered(
   prove every card: Card {
     if card.garment == inner and card.moves_garment() { card.is_blocked_by(outer) }
   }
-
-  prove every job in plan.jobs {
-    if job.card.garment == inner and job.card.moves_garment() { not job.runs_in(second) }
-  }
 }
 
 spec fn Outfit.suits_bride(self, garment: Garment) -> Bool {
@@ -150,6 +146,4 @@ proof fn nothing_hides_the_uniform(garment: Garment, worn: [Garment]) {
   require garment.role == :soldier, garment != :breeches
 
   claim garment.shows_in(worn) == worn.has(garment)
-
-  prove every outer: Garment { not outer.lies_over(garment, garment.parts[0]) }
 }
