@@ -14,3 +14,24 @@ SPEC.md is a short brief, so these were decided here.
 5. The chain that I'm shown really sets the total time.
 6. Nothing runs until I ask, and a rehearsal doesn't change my plan.
 7. Every puzzle can be solved.
+
+## Other rules
+The game's help page has the rules of the puzzle. These are the finer points.
+- A garment counts as on or off only once its job has ended.
+- A job is blocked by an outer garment on any part that it passes, so the gown can't go on while the
+  helmet is worn. The layers have one fixed order.
+- Boots and slippers take the legs, since the actor can lift only one foot at a time.
+- A job that can be done from any side takes up the side where its dresser stands.
+- The board runs to second 12. Cards may be piled on each other, and only a rehearsal objects.
+- Of several conflicts in one second, a job that can't be done comes before two that clash, and then
+  the deck's order decides.
+- The dressers freeze at a conflict. The actor still enters at second 8, in whatever is on by then.
+- A conflict after second 8 loses too.
+- The chain describes the board as it's dealt, even if there's a conflict. Of jobs that end together,
+  it follows the one with the least idle time behind it.
+- Wearing a garment underneath takes its card off the board. Nothing fits underneath in the tech run.
+- A dresser who moves to a side that's taken swaps with whoever is there.
+- Rehearsing puts down a card that's held. Afterward, a conflict's card is selected.
+- A rehearsal plays at twice real speed, and stops at the entrance.
+- Every night is open from the start, and keeps its own plan and undo. A star stays once it's won.
+- `q` asks first if any night has cards on its board.
