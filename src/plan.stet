@@ -41,7 +41,14 @@ pub type Plan {
 }
   // No card is on the board twice.
   claim every job in @jobs { @jobs.count(other => other.card == job.card) == 1 }
-  // What's worn underneath fits under the uniform.
+  // Each card is one of tonight's, is still needed, and fits on the board.
+  claim every job in @jobs {
+    @night.includes(job.card.garment)
+      and not @underneath.has(job.card.garment)
+      and job.end() <= board_seconds
+  }
+  // What's worn underneath is tonight's, can be worn there, and fits under the uniform.
+  claim every garment in @underneath { @night.includes(garment) and garment.bulk is not none }
   claim @underneath.sum(garment => bulk_of(garment)) <= @night.room
   // No two dressers stand in one place.
   claim @stations[0] != @stations[1]
@@ -71,8 +78,27 @@ pub fn Plan.total_time(self) -> Size {
   @jobs.map(job => job.end()).max() else 0
 }
 
+// The two plans differ only in their boards.
+pub spec fn Plan.has_setup_of(self, other: Plan) -> Bool {
+  @night == other.night and @underneath == other.underneath and @stations == other.stations
+}
+
+// This plan is `earlier`, with `job` in place of any other job for its card.
+pub spec fn Plan.is_after_dealing(self, earlier: Plan, job: Job) -> Bool {
+  @has_setup_of(earlier)
+    and @jobs.has(job)
+    and (every other in @jobs { other == job or earlier.jobs.has(other) })
+    and (every other in earlier.jobs { other.card == job.card or @jobs.has(other) })
+}
+
 // Puts a card on the board, or moves it if it's there already.
 pub fn Plan.deal(edit self, job: Job) {
+  claim succeeds
+    == (@night.includes(job.card.garment)
+      and not @underneath.has(job.card.garment)
+      and job.end() <= board_seconds)
+  claim if succeeds { @is_after_dealing(old self, job) } else { self == old self }
+
   if not @night.includes(job.card.garment) { fail Refusal.not_tonight }
   if @underneath.has(job.card.garment) { fail Refusal.already_worn }
   if job.end() > board_seconds { fail Refusal.off_the_board }
@@ -94,6 +120,19 @@ pub fn Plan.move_dresser(edit self, dresser: Dresser) {
 
 // Starts or stops wearing a garment underneath. While it's worn, its cards are off the board.
 pub fn Plan.toggle_underneath(edit self, garment: Garment) {
+  spec was = old self
+  claim succeeds
+    == (was.underneath.has(garment)
+      or (@night.includes(garment)
+        and garment.bulk is some(more)
+        and was.bulk() + more <= @night.room))
+  claim if fails { self == was }
+  claim if succeeds {
+    every other: Garment {
+      @underneath.has(other) == (was.underneath.has(other) != (other == garment))
+    }
+  }
+
   if @underneath.has(garment) { return @underneath.retain(worn => worn != garment) }
   if not @night.includes(garment) { fail Refusal.not_tonight }
   bulk = garment.bulk else fail Refusal.would_show

@@ -40,7 +40,22 @@ fn outfit(plan: Plan, seconds: Size) -> Outfit {
 }
 
 // What the actor leaves the stage in, which takes no rehearsal to know.
-pub fn exit_outfit(plan: Plan) -> Outfit { outfit(plan, 0) }
+pub fn exit_outfit(plan: Plan) -> Outfit {
+  claim every garment: Garment {
+    result.worn.has(garment)
+      == (plan.underneath.has(garment)
+        or (plan.night.includes(garment) and garment.role == :soldier))
+  }
+
+  outfit(plan, 0)
+}
+
+// The harm: whatever is worn underneath, the audience sees nothing of the bride on the soldier.
+pub proof fn the_actor_leaves_as_a_soldier(plan: Plan, garment: Garment) {
+  require garment.role == :bride
+
+  claim not garment.shows_in(exit_outfit(plan).worn)
+}
 
 // What the actor wears after this many seconds.
 pub fn Rehearsal.outfit_after(self, seconds: Size) -> Outfit {
