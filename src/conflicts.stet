@@ -49,8 +49,20 @@ spec fn can_run(plan: Plan, job: Job, second: Int) -> Bool {
     })
 }
 
+// What the player is told about each obstacle.
+spec fn is_true_obstacle(plan: Plan, job: Job, second: Int, reason: Obstacle) -> Bool {
+  spec quarter_turns = (Int(plan.working_side(job)) - Int(plan.station(job.dresser))).abs()
+  match reason {
+    :far_side => quarter_turns == 2
+    :needs_both_hands => job.card.hands == 2 and quarter_turns is 1 | 3
+    :waits_for(card) => job.card.needs(card) and not is_done(plan, card, second)
+    :covered_by(outer) => job.card.is_blocked_by(outer) and is_worn(plan, outer, second)
+  }
+}
+
 fn obstacle(plan: Plan, job: Job, second: Int) -> Obstacle? {
   claim (result is none) == can_run(plan, job, second)
+  claim if result is some(reason) { is_true_obstacle(plan, job, second, reason) }
 
   if reach_obstacle(job.card, plan.station(job.dresser)) is some(found) { return found }
 
@@ -74,9 +86,25 @@ spec fn get_along(plan: Plan, a: Job, b: Job) -> Bool {
     }
 }
 
+// What the player is told about each clash.
+pub spec fn is_true_clash(plan: Plan, a: Job, b: Job, reason: Clash) -> Bool {
+  match reason {
+    :same_hand(hand) => a.dresser == b.dresser
+      and (a.card.hands == 2 or a.hand == hand)
+      and (b.card.hands == 2 or b.hand == hand)
+    :same_part(part) => a.card.parts().has(part) and b.card.parts().has(part)
+    :opposite_poses =>
+      (a.card.pose, b.card.pose) is (some(:up), some(:down)) | (some(:down), some(:up))
+    :tangled_arms(side) => a.dresser != b.dresser
+      and (a.card.side else plan.station(a.dresser)) == side
+      and (b.card.side else plan.station(b.dresser)) == side
+  }
+}
+
 // Returns why these two jobs couldn't run in the same second, wherever they are on the board.
 pub fn clash(plan: Plan, a: Job, b: Job) -> Clash? {
   claim (result is none) == get_along(plan, a, b)
+  claim if result is some(reason) { is_true_clash(plan, a, b, reason) }
 
   hand = Hand.all.first_where(hand => a.uses(a.dresser, hand) and b.uses(a.dresser, hand))
   if hand is some(shared) { return :same_hand(shared) }
@@ -103,17 +131,21 @@ pub spec fn is_calm(plan: Plan, second: Int) -> Bool {
   }
 }
 
-// The jobs that get the blame are on the board in this second, and are at fault.
+// The jobs that get the blame are on the board in this second, and are at fault for the reason
+// that's given.
 pub spec fn is_to_blame(plan: Plan, cause: Cause, second: Int) -> Bool {
   match cause {
-    :obstacle(job, _) =>
-      plan.jobs.has(job) and job.runs_in(second) and not can_run(plan, job, second)
-    :clash(a, b, _) => plan.jobs.has(a)
+    :obstacle(job, reason) => plan.jobs.has(job)
+      and job.runs_in(second)
+      and not can_run(plan, job, second)
+      and is_true_obstacle(plan, job, second, reason)
+    :clash(a, b, reason) => plan.jobs.has(a)
       and plan.jobs.has(b)
       and a.card != b.card
       and a.runs_in(second)
       and b.runs_in(second)
       and not get_along(plan, a, b)
+      and is_true_clash(plan, a, b, reason)
   }
 }
 
@@ -147,6 +179,7 @@ pub fn earliest_conflict(plan: Plan) -> Conflict? {
       and every second in 0..conflict.second { is_calm(plan, second) }
   }
 
+  claim if result is some(conflict) { is_to_blame(plan, conflict.cause, conflict.second) }
   claim if result is none {
     every second: Int { is_calm(plan, second) }
   }

@@ -80,3 +80,16 @@ test "the earliest conflict is the one reported, whichever was dealt first" {
   early = job(:belt_off, :ben, 4)
   expect obstacle_in(each([late, early], [early, late])) == (4, :waits_for(:unbuckle_belt))
 }
+
+test "of several garments in the way, the outermost is named" {
+  expect obstacle_in([job(:gown_on, :ada, 0)]) == (0, :covered_by(:helmet))
+}
+
+test "in one second, an obstacle comes before a clash, and then the deck's order decides" {
+  (strap, gauntlets) = (job(:unstrap_helmet, :ada, 0), job(:gauntlets_off, :ada, 0))
+  boots = [job(:right_boot_off, :cleo, 0), job(:left_boot_off, :ben, 0)]
+  expect earliest_conflict(plan_of(boots[..] + [gauntlets, strap]))?.cause
+    == :clash(strap, gauntlets, :same_hand(:left))
+  expect obstacle_in([strap, gauntlets, job(:veil_on, :ben, 0), job(:pearls_on, :cleo, 0)])
+    == (0, :covered_by(:coat))
+}

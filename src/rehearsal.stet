@@ -133,6 +133,11 @@ pub fn Rehearsal.flaws_after(self, seconds: Size) -> List<Flaw> {
 pub fn Rehearsal.verdict(self) -> Verdict {
   claim (result is :on_cue)
     == (@conflict is none and @plan.total_time() <= cue and @is_bride_after(cue))
+  claim if result is :stopped(shown) {
+    earliest_conflict(@plan) == shown
+  } else {
+    earliest_conflict(@plan) is none
+  }
 
   if @conflict is some(conflict) { return :stopped(conflict) }
   total = @plan.total_time()
