@@ -1,5 +1,5 @@
 // The chain of jobs that sets a plan's total time.
-import ./conflicts { Clash, clash }
+import ./conflicts { Clash, clash, get_along, is_true_clash }
 import ./plan { Job, Plan }
 
 // Why a job has to wait for an earlier one.
@@ -8,8 +8,23 @@ pub type Reason = fastener | layers | clash(Clash)
 // `idle` is how long the job waits for nothing, after the one before it or the actor's exit.
 pub data Link { job: Job, reason: Reason?, idle: Size }
 
+// What the player is told about each wait.
+spec fn is_true_reason(plan: Plan, earlier: Job, later: Job, reason: Reason) -> Bool {
+  match reason {
+    :fastener => later.card.needs(earlier.card)
+    :layers => (earlier.card.action == :take_off and later.card.is_blocked_by(earlier.card.garment))
+      or (later.card.action == :put_on and earlier.card.is_blocked_by(later.card.garment))
+    :clash(found) => is_true_clash(plan, earlier, later, found)
+  }
+}
+
 // Returns why `later` couldn't start before `earlier` ends, if it starts after that.
 fn reason_to_wait(plan: Plan, earlier: Job, later: Job) -> Reason? {
+  // Jobs that are tied by a fastener or by layers share a part too, so they never get along.
+  claim (result is not none)
+    == (earlier.end() <= later.start and not get_along(plan, earlier, later))
+  claim if result is some(reason) { is_true_reason(plan, earlier, later, reason) }
+
   if earlier.end() > later.start { return none }
   if later.card.needs(earlier.card) { return :fastener }
 
@@ -72,9 +87,38 @@ fn critical_jobs(plan: Plan) -> List<Job> {
   chain_to_latest(plan, plan.jobs)
 }
 
+// Each link has the gap since the job before it, and a true reason for waiting for that job.
+spec fn explains_waits(plan: Plan, links: [Link]) -> Bool {
+  every at, link in links {
+    if at == 0 {
+      link.idle == link.job.start and link.reason is none
+    } else {
+      link.idle == link.job.start - links[at - 1].job.end()
+        and link.reason is some(reason)
+        and is_true_reason(plan, links[at - 1].job, link.job, reason)
+    }
+  }
+}
+
 pub fn critical_chain(plan: Plan) -> List<Link> {
+  claim is_chain(plan, result.map(link => link.job))
+  claim explains_waits(plan, result)
+  claim if result.last() is some(last) {
+    last.job.end() == plan.total_time()
+  } else {
+    plan.jobs.is_empty()
+  }
+
+  claim result.sum(link => link.idle + link.job.card.seconds) == plan.total_time()
+
+  jobs = critical_jobs(plan)
   var links = List<Link>()
-  for job in critical_jobs(plan) {
+  for at, job in jobs {
+    invariant links.map(link => link.job) == jobs[..at]
+    invariant explains_waits(plan, links)
+    invariant links.sum(link => link.idle + link.job.card.seconds)
+      == if at == 0 { 0 } else { jobs[at - 1].end() }
+
     links.push(match links.last()?.job {
       none => Link { job, reason: none, idle: job.start }
       some(before) => Link {

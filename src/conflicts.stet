@@ -76,7 +76,7 @@ fn obstacle(plan: Plan, job: Job, second: Int) -> Obstacle? {
   )
 }
 
-spec fn get_along(plan: Plan, a: Job, b: Job) -> Bool {
+pub spec fn get_along(plan: Plan, a: Job, b: Job) -> Bool {
   (every part in a.card.parts() { not b.card.parts().has(part) })
     and (a.card.pose is none or b.card.pose is none or a.card.pose == b.card.pose)
     and if a.dresser == b.dresser {

@@ -10,8 +10,11 @@ pub type Playback {
   pub readonly seconds: Size = 0,
   pub readonly is_playing: Bool = true,
 }
+  claim @chain == critical_chain(@rehearsal.plan)
 
 pub fn Playback.new(plan: Plan) -> Playback {
+  claim result.rehearsal.plan == plan
+
   Playback { rehearsal: Rehearsal(plan), chain: critical_chain(plan) }
 }
 
