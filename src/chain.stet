@@ -1,6 +1,12 @@
 // The chain of jobs that sets a plan's total time.
-import ./conflicts { Clash, clash, get_along, is_true_clash }
+import ./conflicts {
+  Clash, clash, earliest_conflict, get_along, is_calm, is_true_clash, can_run, is_worn, is_done,
+}
 import ./plan { Job, Plan }
+import ./wardrobe { Garment }
+import ./cards { Card }
+
+part proofs/chain
 
 // Why a job has to wait for an earlier one.
 pub type Reason = fastener | layers | clash(Clash)

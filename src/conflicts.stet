@@ -37,7 +37,7 @@ pub fn reach_obstacle(card: Card, station: Side) -> Obstacle? {
   if card.hands == 2 { :needs_both_hands } else { none }
 }
 
-spec fn can_run(plan: Plan, job: Job, second: Int) -> Bool {
+pub spec fn can_run(plan: Plan, job: Job, second: Int) -> Bool {
   spec station = plan.station(job.dresser)
   spec side = job.card.side else station
   (side == station or (job.card.hands == 1 and side != station.opposite()))

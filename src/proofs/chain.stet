@@ -1,0 +1,183 @@
+// What the chain means to a player who acts on it. The public lemmas are stated in terms of moving
+// cards and rehearsing again, so they don't share a mistake about which jobs hold up which.
+part of chain
+
+// `moved` is `plan`, with this job's card dealt that many seconds sooner to the same hand.
+spec fn is_moved_up(plan: Plan, job: Job, seconds: Int, moved: Plan) -> Bool {
+  0 <= seconds <= job.start
+    and moved.is_after_dealing(plan, Job { ..job, start: job.start - seconds })
+}
+
+// "Could be 2s sooner" is safe advice.
+pub proof fn idle_time_can_be_saved(plan: Plan, link: Link, seconds: Size, moved: Plan) {
+  require earliest_conflict(plan) is none, critical_chain(plan).has(link)
+  require seconds <= link.idle, is_moved_up(plan, link.job, seconds, moved)
+
+  claim earliest_conflict(moved) is none
+
+  spec sooner = Job { ..link.job, start: link.job.start - seconds }
+  link_follows_the_last_holdup(plan, link)
+  if earliest_conflict(moved) is some(conflict) {
+    stays_calm(plan, link.job, sooner, moved, conflict.second)
+  }
+}
+
+// No job in the chain can start even a second sooner than it says.
+pub proof fn no_more_time_can_be_saved(plan: Plan, link: Link, moved: Plan) {
+  require critical_chain(plan).has(link), is_moved_up(plan, link.job, link.idle + 1, moved)
+
+  claim earliest_conflict(moved) is not none
+
+  spec sooner = Job { ..link.job, start: link.job.start - link.idle - 1 }
+  link_follows_the_last_holdup(plan, link)
+  prove every other in plan.jobs {
+    if holds_up(plan, other, link.job) and other.end() == sooner.start + 1 {
+      not is_calm(moved, sooner.start)
+    }
+  } by {
+    prove other.card != sooner.card
+    prove moved.jobs.has(other)
+    prove not get_along(moved, other, sooner)
+  }
+
+  prove not is_calm(moved, sooner.start)
+}
+
+proof fn link_follows_the_last_holdup(plan: Plan, link: Link) {
+  require critical_chain(plan).has(link)
+
+  spec soonest = link.job.start - link.idle
+  claim plan.jobs.has(link.job)
+  claim every other in plan.jobs {
+    if holds_up(plan, other, link.job) { other.end() <= soonest }
+  }
+
+  claim soonest == 0
+    or any other in plan.jobs { holds_up(plan, other, link.job) and other.end() == soonest }
+}
+
+proof fn stays_calm(plan: Plan, job: Job, sooner: Job, moved: Plan, second: Size) {
+  require earliest_conflict(plan) is none, plan.jobs.has(job)
+  require sooner == Job { ..job, start: sooner.start }, sooner.start <= job.start
+  require moved.is_after_dealing(plan, sooner)
+  require every other in plan.jobs {
+    if holds_up(plan, other, job) { other.end() <= sooner.start }
+  }
+
+  claim is_calm(moved, second)
+
+  prove every other in plan.jobs {
+    if other.card != job.card and not get_along(plan, other, job) {
+      other.end() <= sooner.start or job.end() <= other.start
+    }
+  } by {
+    prove is_calm(plan, max(other.start, job.start))
+    prove if other.end() <= job.start { holds_up(plan, other, job) }
+  }
+
+  prove is_calm(plan, second)
+  prove is_calm(plan, job.start)
+  prove every a in moved.jobs { a == sooner or (plan.jobs.has(a) and a.card != job.card) }
+  prove every a in moved.jobs {
+    if a.runs_in(second) { can_run(moved, a, second) }
+  } by {
+    if a == sooner {
+      moved_job_can_run(plan, job, sooner, moved, second)
+    } else {
+      other_job_can_run(plan, job, sooner, moved, a, second)
+    }
+  }
+
+  prove every a in moved.jobs {
+    every b in moved.jobs {
+      if a.runs_in(second) and b.runs_in(second) and a.card != b.card { get_along(moved, a, b) }
+    }
+  } by {
+    if a == sooner {
+      prove get_along(plan, b, job)
+    } else if b == sooner {
+      prove get_along(plan, a, job)
+    } else {
+      prove get_along(plan, a, b)
+    }
+  }
+}
+
+// `job` has become `sooner`, without reaching or passing any job that it would clash with.
+spec fn is_clear_move(plan: Plan, job: Job, sooner: Job, moved: Plan) -> Bool {
+  plan.jobs.has(job)
+    and sooner == Job { ..job, start: sooner.start }
+    and sooner.start <= job.start
+    and moved.is_after_dealing(plan, sooner)
+    and every other in plan.jobs {
+      if other.card != job.card and not get_along(plan, other, job) {
+        other.end() <= sooner.start or job.end() <= other.start
+      }
+    }
+}
+
+proof fn moved_job_can_run(plan: Plan, job: Job, sooner: Job, moved: Plan, second: Size) {
+  require is_clear_move(plan, job, sooner, moved),
+    sooner.runs_in(second),
+    can_run(plan, job, job.start)
+
+  claim can_run(moved, sooner, second)
+
+  prove every other in plan.jobs {
+    if other.end() <= job.start
+        and (job.card.needs(other.card)
+          or (other.card.moves_garment() and job.card.is_blocked_by(other.card.garment))) {
+      moved.jobs.has(other) and other.end() <= second
+    }
+  } by {
+    tied_jobs_clash(plan, job, other)
+    prove other.card != job.card
+  }
+
+  prove every card in Card.all {
+    if job.card.needs(card) { is_done(moved, card, second) }
+  } by {
+    prove is_done(plan, card, job.start)
+  }
+
+  prove every outer in Garment.all {
+    if job.card.is_blocked_by(outer) { not is_worn(moved, outer, second) }
+  } by {
+    prove not is_worn(plan, outer, job.start)
+    prove outer != job.card.garment
+  }
+}
+
+proof fn other_job_can_run(
+  plan: Plan,
+  job: Job,
+  sooner: Job,
+  moved: Plan,
+  other: Job,
+  second: Size,
+) {
+  require is_clear_move(plan, job, sooner, moved), plan.jobs.has(other), other.card != job.card
+  require other.runs_in(second), can_run(plan, other, second)
+
+  claim can_run(moved, other, second)
+
+  prove every dealt in plan.jobs { dealt == job or moved.jobs.has(dealt) }
+  prove every card in Card.all {
+    if other.card.needs(card) { is_done(moved, card, second) }
+  } by {
+    prove is_done(plan, card, second)
+  }
+
+  prove every outer in Garment.all {
+    if other.card.is_blocked_by(outer) { not is_worn(moved, outer, second) }
+  } by {
+    prove not is_worn(plan, outer, second)
+    if outer == job.card.garment and job.card.moves_garment() { tied_jobs_clash(plan, other, job) }
+  }
+}
+
+proof fn tied_jobs_clash(plan: Plan, a: Job, b: Job) {
+  require a.card.needs(b.card) or (b.card.moves_garment() and a.card.is_blocked_by(b.card.garment))
+
+  claim not get_along(plan, a, b) and not get_along(plan, b, a)
+}
