@@ -59,6 +59,15 @@ spec fn is_chain(plan: Plan, chain: [Job]) -> Bool {
 
 fn work(chain: [Job]) -> Int { chain.sum(job => job.card.seconds) }
 
+// No chain that ends with `last` has more work in it than this.
+spec fn bounds_work(plan: Plan, last: Job, seconds: Int) -> Bool {
+  every rival: List<Job> {
+    if is_chain(plan, rival) and rival.last() == last {
+      rival.sum(job => job.card.seconds) <= seconds
+    }
+  }
+}
+
 // Returns a chain that ends with whichever of `candidates` ends last. Of several, it's the one with
 // the most work in it, so that it only has idle time if the plan really has some to spare.
 fn chain_to_latest(plan: Plan, candidates: [Job]) -> List<Job> {
@@ -69,13 +78,24 @@ fn chain_to_latest(plan: Plan, candidates: [Job]) -> List<Job> {
     candidates.has(last) and every job in candidates { job.end() <= last.end() }
   }
 
+  claim if result.last() is some(last) {
+    every job in candidates {
+      if job.end() == last.end() { bounds_work(plan, job, work(result)) }
+    }
+  }
+
   end = candidates.map(job => job.end()).max() else return []
   var best = List<Job>()
   for at, job in candidates {
     invariant best.is_empty() == candidates[..at].all(done => done.end() < end)
+    invariant every done in candidates[..at] {
+      if done.end() == end { bounds_work(plan, done, work(best)) }
+    }
 
     if job.end() < end { continue }
-    chain = chain_to_latest(plan, plan.jobs.filter(other => holds_up(plan, other, job))) + [job]
+    lead_up = chain_to_latest(plan, plan.jobs.filter(other => holds_up(plan, other, job)))
+    proof longest_lead_up_is_best(plan, lead_up, job)
+    chain = lead_up + [job]
     if best.is_empty() or work(chain) > work(best) { best = chain }
   }
 
@@ -88,6 +108,12 @@ fn critical_jobs(plan: Plan) -> List<Job> {
     last.end() == plan.total_time()
   } else {
     plan.jobs.is_empty()
+  }
+
+  claim every job in plan.jobs {
+    if job.end() == plan.total_time() {
+      bounds_work(plan, job, result.sum(each => each.card.seconds))
+    }
   }
 
   chain_to_latest(plan, plan.jobs)
@@ -116,6 +142,13 @@ pub fn critical_chain(plan: Plan) -> List<Link> {
   }
 
   claim result.sum(link => link.idle + link.job.card.seconds) == plan.total_time()
+
+  // Of the chains that end at the total time, this one has the least idle time.
+  claim every job in plan.jobs {
+    if job.end() == plan.total_time() {
+      bounds_work(plan, job, result.sum(link => link.job.card.seconds))
+    }
+  }
 
   jobs = critical_jobs(plan)
   var links = List<Link>()

@@ -2,6 +2,35 @@
 // cards and rehearsing again, so they don't share a mistake about which jobs hold up which.
 part of chain
 
+// The chain sets the total time: while its cards stay in the same hands and the same order, no
+// way of timing them or dealing the others saves more than its idle time. `jobs` are where its
+// cards are in `retimed`.
+pub proof fn no_timing_beats_the_chain(plan: Plan, retimed: Plan, jobs: [Job]) {
+  spec chain = critical_chain(plan)
+
+  require retimed.has_setup_of(plan), earliest_conflict(retimed) is none, jobs.size == chain.size
+  require every at, job in jobs {
+    retimed.jobs.has(job)
+      and job == Job { ..chain[at].job, start: job.start }
+      and (at == 0 or jobs[at - 1].start <= job.start)
+  }
+
+  claim retimed.total_time() >= plan.total_time() - chain.sum(link => link.idle)
+
+  prove every at in 1..jobs.size { jobs[at - 1].end() <= jobs[at].start } by {
+    prove holds_up(plan, chain[at - 1].job, chain[at].job)
+    prove jobs[at - 1].card != jobs[at].card
+    prove not get_along(retimed, jobs[at - 1], jobs[at])
+    prove is_calm(retimed, jobs[at].start)
+  }
+
+  prove every at in 0..jobs.size {
+    chain[..at + 1].sum(link => link.job.card.seconds) <= jobs[at].end()
+  }
+
+  prove chain.sum(link => link.job.card.seconds) <= retimed.total_time()
+}
+
 // `moved` is `plan`, with this job's card dealt that many seconds sooner to the same hand.
 spec fn is_moved_up(plan: Plan, job: Job, seconds: Int, moved: Plan) -> Bool {
   0 <= seconds <= job.start
@@ -180,4 +209,33 @@ proof fn tied_jobs_clash(plan: Plan, a: Job, b: Job) {
   require a.card.needs(b.card) or (b.card.moves_garment() and a.card.is_blocked_by(b.card.garment))
 
   claim not get_along(plan, a, b) and not get_along(plan, b, a)
+}
+
+proof fn longest_lead_up_is_best(plan: Plan, lead_up: [Job], job: Job) {
+  spec seconds = lead_up.sum(each => each.card.seconds)
+
+  require if lead_up.last() is some(last) { plan.jobs.has(last) and holds_up(plan, last, job) }
+  require every other in plan.jobs {
+    if holds_up(plan, other, job) {
+      lead_up.last() is some(last)
+        and other.end() <= last.end()
+        and (other.end() < last.end() or bounds_work(plan, other, seconds))
+    }
+  }
+
+  claim bounds_work(plan, job, seconds + job.card.seconds)
+
+  prove every rival: List<Job> {
+    if is_chain(plan, rival) and rival.last() == job {
+      rival.sum(each => each.card.seconds) <= seconds + job.card.seconds
+    }
+  } by {
+    if rival.size > 1 {
+      spec rest = rival[..rival.size - 1]
+      prove is_chain(plan, rest)
+      prove holds_up(plan, rival[rival.size - 2], job)
+      prove bounds_work(plan, rival[rival.size - 2], seconds)
+      prove rest.sum(each => each.card.seconds) <= seconds
+    }
+  }
 }
