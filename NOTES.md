@@ -14,6 +14,8 @@ SPEC.md is a short brief, so these were decided here.
 5. The chain that I'm shown really sets the total time.
 6. Nothing runs until I ask, and a rehearsal doesn't change my plan.
 7. Every puzzle can be solved.
+8. What I wear underneath matters. The dress rehearsal can't be won without the corset there, nor
+   opening night without the corset and the gloves. None of it shows as the soldier leaves.
 
 ## Other rules
 The game's help page has the rules of the puzzle. These are the finer points.

@@ -1,10 +1,10 @@
 // Runs a plan: what the actor wears at each second, and how the entrance goes.
 import ./cards { Card }
-import ./conflicts { Conflict, earliest_conflict, is_calm, is_done, is_worn }
+import ./conflicts { Conflict, earliest_conflict, get_along, is_calm, is_done, is_worn }
 import ./plan { Job, Plan, Second, cue }
 import ./wardrobe { Garment, Part }
 
-part proofs/rehearsal
+part proofs/rehearsal, proofs/underneath
 
 // `worn` runs from the skin outward. `loose` has those that are worn with a fastener undone.
 pub data Outfit { worn: List<Garment>, loose: List<Garment> }

@@ -144,16 +144,25 @@ proof fn no_job_is_left_for_a_bride(plan: Plan, job: Job) {
     prove is_calm(plan, job.end() - 1)
     prove not is_worn(plan, :gown, job.end() - 1)
   } else {
-    prove is_worn(plan, garment, cue) == (garment.role == :bride)
-    prove every mover in plan.jobs {
-      if mover.card.garment == garment and mover.card.moves_garment() and mover.end() <= cue {
-        job.end() <= cue
-      }
-    } by {
-      prove is_calm(plan, mover.start)
-      prove job.card == mover.card or job.card == :zip_gown or mover.card.needs(job.card)
-      prove is_done(plan, job.card, cue)
+    a_bride_has_played(plan, job.card)
+  }
+}
+
+// A garment only gets to where the bride needs it by way of all its cards.
+proof fn a_bride_has_played(plan: Plan, card: Card) {
+  require earliest_conflict(plan) is none, is_done(plan, :zip_gown, cue)
+  require plan.night.includes(card.garment), not plan.underneath.has(card.garment)
+  require is_worn(plan, card.garment, cue) == (card.garment.role == :bride)
+
+  claim is_done(plan, card, cue)
+
+  prove every mover in plan.jobs {
+    if mover.card.garment == card.garment and mover.card.moves_garment() and mover.end() <= cue {
+      is_done(plan, card, cue)
     }
+  } by {
+    prove is_calm(plan, mover.start)
+    prove card == mover.card or card == :zip_gown or mover.card.needs(card)
   }
 }
 
