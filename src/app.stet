@@ -31,6 +31,7 @@ pub type App {
   past: List<Plan> = [],
   shelf: Map<Night, Shelved> = Map(),
 }
+  claim every night, shelved in @shelf { shelved.plan.night == night }
 
 pub fn App.new(night: Night) -> App { App { plan: Plan(night), is_reading_help: true } }
 
@@ -150,8 +151,20 @@ pub fn App.undo(edit self) {
   if @past.pop() is some(earlier) { @plan = earlier }
 }
 
+// Any rehearsal that's on the screen is of the plan as it is now.
+pub spec fn App.is_up_to_date(self) -> Bool {
+  if @playback is some(shown) { shown.rehearsal.plan == @plan }
+}
+
 // A card that's held is put down first, since the player sees it on the board.
 pub fn App.rehearse(edit self) {
+  claim @plan == old @plan
+    or (old @mode is :holding(job) and @plan.is_after_dealing(old @plan, job))
+  claim @playback is some(shown) and shown.rehearsal.plan == @plan and every night: Night {
+    @won.has(night)
+      == ((old @won).has(night) or (night == @plan.night and shown.rehearsal.verdict() is :on_cue))
+  }
+
   @put_down()
   playback = Playback(@plan)
   if playback.rehearsal.verdict() is :on_cue { @won.add(@plan.night) }
@@ -165,6 +178,8 @@ pub fn App.leave_rehearsal(edit self) {
 }
 
 pub fn App.next_night(edit self) {
+  claim @plan.night != (old @plan).night and @playback is none and @won == old @won
+
   night = Night.all[(Int(@plan.night) + 1) % Night.all.size]
   next = @shelf.swap_remove(night) else Shelved { plan: Plan(night), past: [] }
   @shelf[@plan.night] = Shelved { plan: @plan, past: @past }

@@ -7,10 +7,15 @@ import screen_io { ScreenIo }
 import terminal
 import extra/term_ui as ui
 import ./app { App }
+import ./conflicts
 import ./view
 
 // Eight Seconds in the Wings: plan a costume change for three dressers.
 data Options is cli.Cli {}
+
+// There's no other way to run a plan than the one that Space leads to.
+claim never uses conflicts.earliest_conflict except [App.rehearse]
+claim never uses App.rehearse except [view.show]
 
 // How long the program has to finish after a signal such as SIGTERM.
 const time_to_stop = 5s

@@ -115,9 +115,11 @@ pub fn handle_keys(edit app: App) {
     if ui.is_pressed(:char(['1', '2', '3'][Int(dresser)])) { app.move_dresser(dresser) }
   }
 
-  if ui.is_pressed(:char(' ')) { app.rehearse() }
   if ui.is_pressed(:char('w')) { app.toggle_underneath() }
   if ui.is_pressed(:char('z')) { app.undo() }
   if ui.is_pressed(:escape) { app.back_to_deck() }
   if ui.is_pressed(:char('x')) or ui.is_pressed(:backspace) { app.take_back() }
+
+  // This comes last, so that no handler can change the plan once its rehearsal has begun.
+  if ui.is_pressed(:char(' ')) { app.rehearse() }
 }

@@ -12,6 +12,23 @@ const min_rows = 24
 
 // This runs again after every key or timer, so the state only changes inside a handler.
 pub fn show(edit app: App) {
+  // Nothing runs until Space is pressed.
+  claim before App.rehearse(_) {
+    last ui.is_pressed(key, _, _) returned true and key is :char(' ')
+  }
+
+  claim if (old app).playback is none and app.playback is not none { App.rehearse called }
+
+  // No key changes the plan during a rehearsal, though Tab goes to another night's.
+  claim if (old app).playback is not none and app.plan.night == (old app).plan.night {
+    app.plan == (old app).plan
+  }
+
+  claim if (old app).is_up_to_date() { app.is_up_to_date() }
+
+  // Only a rehearsal gives a star.
+  claim if app.won != (old app).won { App.rehearse called }
+
   ui.with_size((columns, rows) => {
     if columns < min_columns or rows < min_rows {
       ui.text("Please make the terminal at least {min_columns} by {min_rows}, or press q to quit.")
@@ -29,7 +46,7 @@ fn handle_keys(edit app: App) {
   }
 
   if ui.is_pressed(:char('?')) { app.is_reading_help = not app.is_reading_help }
-  if ui.is_pressed(:tab) { app.next_night() }
+  if ui.is_pressed(:tab) { return app.next_night() }
 
   if app.is_reading_help {
     if ui.is_pressed(:enter) or is_dismissed() { app.is_reading_help = false }
