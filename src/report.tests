@@ -22,6 +22,10 @@ test "each clash is explained" {
     .contains("Ada and Ben tangle arms at the actor's front")
   expect verdict_on([job(:unbuckle_belt, :ada, 0), job(:gauntlets_off, :ben, 0)])
     .contains(`"unbuckle belt" needs the actor's arms up, and "gauntlets off" needs them down`)
+
+  // Here the card that needs them down is first in the deck.
+  expect clash(job(:coat_off, :cleo, 0), job(:gown_on, :ada, 0), :opposite_poses)
+    == `"gown on" needs the actor's arms up, and "coat off" needs them down`
 }
 
 test "a plan with no conflict is judged at the entrance" {
@@ -40,4 +44,18 @@ test "a line of the chain has the seconds, the card and the reason" {
     "    4 b helmet off       waits: fastener",
     "  5-6 n wig on           waits: layers",
   ]
+}
+
+test "each reason for a wait has its words" {
+  zip = job(:zip_gown, :cleo, 6)
+  expect wait(zip, :fastener) == "garment"
+  expect wait(zip, :clash(:same_hand(:left))) == "Cleo's hand"
+  expect wait(zip, :clash(:same_part(:left_foot))) == "left foot"
+  expect wait(zip, :clash(:opposite_poses)) == "arms up/down"
+  expect wait(zip, :clash(:tangled_arms(:back))) == "room at back"
+}
+
+test "a single idle second is pointed out" {
+  expect link(Link { job: job(:zip_gown, :cleo, 7), reason: :fastener, idle: 1 })
+    .ends_with("could be 1s sooner")
 }

@@ -1,6 +1,7 @@
 // A Session runs the view with no terminal.
 import ./nights { Night }
-import ./plan { Job, Plan }
+import ./plan { Job, Plan, cue }
+import ./rehearsal { Rehearsal }
 import ./samples { job, solution_steps }
 import ./words
 
@@ -19,10 +20,21 @@ fn Player.new(night: Night = :tech) -> Player {
 }
 
 // Types the keys, and returns what's then on the screen.
-fn Player.press(edit self, keys: Str = "") -> Text {
+fn Player.press(edit self, keys: Str = "") -> Text { @frame_after(keys).text() }
+
+fn Player.frame_after(edit self, keys: Str) -> tui.Frame {
   @session.send_keys(keys)
   edit app = @app
-  @session.render((edit provider) => with ui.View = edit provider { show(edit app) }).text()
+  @session.render((edit provider) => with ui.View = edit provider { show(edit app) })
+}
+
+// The names of the cards on the board that are drawn in this color, in reading order.
+fn Player.cards_in(edit self, color: tui.Color) -> List<Text> {
+  rows = @frame_after("").runs()
+  rows[2..8].flat_map(row => row.filter_map(run => {
+    is_card = run.style.reverse and run.style.color == color and not run.text.is_blank()
+    if is_card { some("{run.text.trim()}") } else { none }
+  }))
 }
 
 fn Player.wait(edit self, half_seconds: Int) -> Text {
@@ -91,9 +103,11 @@ test "Esc leaves a card where it was, and x takes it back" {
   expect player.app.plan.jobs.is_empty()
 }
 
-test "cards that lie on each other are all shown" {
+test "cards that lie on each other are listed, as many as fit" {
   var player = Player()
   expect player.press("a\rb{left}\r").contains("Ada   L !ab")
+  expect player.press("c{left}\rd{left}\rf{left}\r").contains("Ada   L !abcdf")
+  expect player.press("g{left}\r").contains("Ada   L !abcd+")
 }
 
 test "a digit moves a dresser" {
@@ -167,6 +181,90 @@ test "a rehearsal plays up to the entrance, and can be stepped through" {
   expect under_gown.contains("gown (undone)") and under_gown.contains(`\ │o o│ /`)
   expect player.wait(5).contains("After 6s")
   expect player.press("\r") == entrance
+}
+
+test "the entrance has the board, the verdict, the outfit and the whole chain" {
+  var player = Player()
+  player.solve()
+  player.deal(job(:zip_gown, :cleo, 8))
+  expect player.press(" \r") == """
+    EIGHT SECONDS IN THE WINGS     Tab:  Tech run   Dress rehearsal   Opening night
+    second  1     2     3     4     5     6     7     8     ┃9    10    11    12
+    Ada   L astrapcbucklfbuttn·     o+gown      t+veil·     ┃     ·     ·     ·
+    front R ·     c     f     ·     o           t     ·     ┃     ·     ·     ·
+    Ben   L ·     ·     d-belt·     ·     ·     ·     ·     ┃     ·     ·     ·
+    left  R ·     ·     ·     ·     ·     ·     ·     ·     ┃     ·     ·     ·
+    Cleo  L ·     b-helm·     g-coat·     ·     ·     ·     pzip  ·     ·     ·
+    back  R ·     ·     ·     g     ·     ·     ·     ·     ┃     ·     ·     ·
+    LATE by 1s. The change takes 9s. At the entrance: gown undone.
+
+    ── THE ENTRANCE                    ── The chain that makes it 9s
+       ░░^^^░░    veil                     1 a unstrap helmet
+      ░ ╭───╮ ░   gown (undone)            2 c unbuckle belt    waits: Ada's hand
+      ░ │o o│ ░   breeches (covered)       3 d sword belt off   waits: fastener
+      ░░╰─┬─╯░░                            4 g coat off         waits: layers
+        ╭─┴─╮                            5-6 o gown on          waits: layers
+       /│   │\\                             9 p zip gown         could be 2s sooner
+      / ▝███▘ \\
+     o ▟█████▙ o
+      ▟███████▙
+     ▟█████████▙
+        ╯   ╰
+
+    ←→ step through the seconds  Enter entrance  Space back to the plan  q quit
+    """
+}
+
+test "the board marks the chain's cards, and a conflict's" {
+  var player = Player()
+  player.solve()
+  _ = player.press(" ")
+  expect player.cards_in(:yellow) == ["strap", "buckl", "+gown", "-belt", "-coat", "zip"]
+  expect player.cards_in(:magenta).is_empty()
+
+  _ = player.press(" ")
+  player.deal(job(:unstrap_helmet, :ben, 1))
+  player.deal(job(:helmet_off, :cleo, 2))
+  _ = player.press(" ")
+  expect player.cards_in(:magenta) == ["buckl", "strap"]
+}
+
+test "the dressers are stuck from the second of the conflict, and not before" {
+  var player = Player()
+  player.deal(job(:unstrap_helmet, :ada, 0))
+  player.deal(job(:helmet_off, :cleo, 1))
+  player.deal(job(:belt_off, :ben, 1))
+  before = player.press(" {left}{right}")
+  expect before.contains("After 1s") and not before.contains("stuck")
+  stuck = player.press(right)
+  expect stuck.contains("After 2s (dressers stuck)") and stuck.contains("helmet (undone)")
+  expect stuck.contains(`/ ▓▓:▓▓ \`)  // The arms never went up for the belt.
+}
+
+test "each second lists all that's worn, and nothing else" {
+  var player = Player(each(Night.all))
+  player.solve()
+  rehearsal = Rehearsal(player.app.plan)
+  for seconds in 0..=cue {
+    screen = player.press(if seconds == 0 { " " } else { right })
+    expect garments_listed(screen)
+      == rehearsal.outfit_after(seconds).worn.reversed().map(garment => "{garment.title}")
+  }
+}
+
+// Reads the list beside the figure, without notes such as "(covered)".
+fn garments_listed(screen: Str) -> List<Text> {
+  screen.lines()[11..23].filter_map(line => {
+    entry = line.pad_end(35).char_list()[14..35].map(char => "{char}").join("")
+    if entry.is_blank() { none } else { some("{entry.cut('(').0.trim()}") }
+  })
+}
+
+test "a star stays when the plan stops winning" {
+  var player = Player()
+  player.solve()
+  screen = player.press("  tx ")
+  expect screen.contains("NOT A BRIDE YET") and screen.contains("★Tech run")
 }
 
 test "a late change can be followed past the entrance" {
