@@ -49,6 +49,16 @@ fn Actor.is_ready_for(self, card: Card) -> Bool {
   }
 }
 
+fn Actor.is_undone(self, garment: Garment) -> Bool {
+  @worn.has(garment) and match garment {
+    :helmet => @finished.has(:unstrap_helmet)
+    :belt => @finished.has(:unbuckle_belt)
+    :coat => @finished.has(:unbutton_coat)
+    :gown => not @finished.has(:zip_gown)
+    else => false
+  }
+}
+
 // Returns false, and changes nothing, if there's a conflict in this second.
 fn Actor.act(edit self, plan: Plan, second: Int) -> Bool {
   running = plan.jobs.filter(job => 0 <= second - job.start < job.card.seconds)
@@ -76,7 +86,9 @@ fn expect_to_match_model(plan: Plan) {
   var stopped_at: Int? = none, is_bride_on_cue = false
   for second in 0..board_seconds {
     if stopped_at is none and not actor.act(plan, second) { stopped_at = second }
-    expect Set.of(rehearsal.outfit_after(second + 1).worn) == actor.worn
+    outfit = rehearsal.outfit_after(second + 1)
+    expect Set.of(outfit.worn) == actor.worn
+    expect outfit.loose == Garment.all.filter(garment => actor.is_undone(garment))
     if second + 1 == 8 {
       is_bride_on_cue = actor.finished.has(:zip_gown)
         and actor.worn.difference(Set.of([Garment.breeches])) == Set.of(bride)

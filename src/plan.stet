@@ -133,6 +133,12 @@ pub fn Plan.toggle_underneath(edit self, garment: Garment) {
     }
   }
 
+  claim if succeeds {
+    every job: Job {
+      @jobs.has(job) == (was.jobs.has(job) and job.card.garment != garment)
+    }
+  }
+
   if @underneath.has(garment) { return @underneath.retain(worn => worn != garment) }
   if not @night.includes(garment) { fail Refusal.not_tonight }
   bulk = garment.bulk else fail Refusal.would_show

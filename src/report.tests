@@ -16,6 +16,8 @@ test "each clash is explained" {
   strap = job(:unstrap_helmet, :ada, 0)
   expect verdict_on([strap, job(:gauntlets_off, :ada, 0)])
     == `CONFLICT in second 1: "unstrap helmet" and "gauntlets off" both need Ada's left hand.`
+  expect verdict_on([job(:unstrap_helmet, :ben, 0, :right), job(:left_boot_off, :ben, 0, :right)])
+    .ends_with("both need Ben's right hand.")
   expect verdict_on([job(:left_boot_off, :ben, 0), job(:right_boot_off, :ada, 0)])
     .contains("both need the actor's legs")
   expect verdict_on([strap, job(:gauntlets_off, :ben, 0)])
@@ -35,6 +37,18 @@ test "a plan with no conflict is judged at the entrance" {
   expect verdict(Rehearsal(plan)) == "LATE by 2s. The change takes 10s. At the entrance: no veil."
   expect verdict(Rehearsal(Plan(:tech)))
     .ends_with("breeches showing, no gown, coat showing, and 3 more.")
+}
+
+test "what's done in the eighth second isn't a flaw at the entrance" {
+  var plan = solution(:tech)
+  plan.deal(job(:zip_gown, :cleo, 7))
+  plan.take_back(:veil_on)
+  expect verdict(Rehearsal(plan)) == "NOT A BRIDE YET. No conflicts, but at the entrance: no veil."
+}
+
+test "three flaws are all named" {
+  expect flaws([:undone(:gown), :showing(:belt), :missing(:veil)])
+    == "gown undone, sword belt showing, no veil"
 }
 
 test "a line of the chain has the seconds, the card and the reason" {

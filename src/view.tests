@@ -229,6 +229,18 @@ test "the board marks the chain's cards, and a conflict's" {
   expect player.cards_in(:magenta) == ["buckl", "strap"]
 }
 
+test "after a clash, the card that's later in the deck is selected" {
+  var player = Player()
+  _ = player.press("c\ra{left}  ")
+  expect player.app.selected == :unbuckle_belt
+}
+
+test "the board marks the second that has just been played" {
+  var player = Player()
+  headings = player.frame_after(" {right.repeat(3)}").runs()[1]
+  expect headings.filter(run => run.style.reverse).map(run => run.text) == ["3     "]
+}
+
 test "the dressers are stuck from the second of the conflict, and not before" {
   var player = Player()
   player.deal(job(:unstrap_helmet, :ada, 0))
