@@ -86,6 +86,9 @@ pub fn Rehearsal.flaws_after(self, seconds: Size) -> List<Flaw> {
   claim result.is_empty() == @is_bride_after(seconds)
 
   now = @outfit_after(seconds)
+
+  // Without this step, the proof needs a long search.
+  prove every garment: Garment { (now.flaw(garment) is none) == now.suits_bride(garment) }
   @plan.night.garments().filter_map(garment => now.flaw(garment))
 }
 

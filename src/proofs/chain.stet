@@ -45,7 +45,7 @@ pub proof fn idle_time_can_be_saved(plan: Plan, link: Link, seconds: Size, moved
   claim earliest_conflict(moved) is none
 
   spec sooner = Job { ..link.job, start: link.job.start - seconds }
-  link_follows_the_last_holdup(plan, link)
+  link_follows_the_last_holdup(plan, link)  // So the job doesn't move past any that hold it up.
   if earliest_conflict(moved) is some(conflict) {
     stays_calm(plan, link.job, sooner, moved, conflict.second)
   }
@@ -65,11 +65,8 @@ pub proof fn no_more_time_can_be_saved(plan: Plan, link: Link, moved: Plan) {
     }
   } by {
     prove other.card != sooner.card
-    prove moved.jobs.has(other)
     prove not get_along(moved, other, sooner)
   }
-
-  prove not is_calm(moved, sooner.start)
 }
 
 proof fn link_follows_the_last_holdup(plan: Plan, link: Link) {
@@ -101,11 +98,9 @@ proof fn stays_calm(plan: Plan, job: Job, sooner: Job, moved: Plan, second: Size
     }
   } by {
     prove is_calm(plan, max(other.start, job.start))
-    prove if other.end() <= job.start { holds_up(plan, other, job) }
   }
 
   prove is_calm(plan, second)
-  prove is_calm(plan, job.start)
   prove every a in moved.jobs { a == sooner or (plan.jobs.has(a) and a.card != job.card) }
   prove every a in moved.jobs {
     if a.runs_in(second) { can_run(moved, a, second) }
@@ -160,20 +155,16 @@ proof fn moved_job_can_run(plan: Plan, job: Job, sooner: Job, moved: Plan, secon
     }
   } by {
     tied_jobs_clash(plan, job, other)
-    prove other.card != job.card
   }
 
   prove every card in Card.all {
     if job.card.needs(card) { is_done(moved, card, second) }
-  } by {
-    prove is_done(plan, card, job.start)
   }
 
   prove every outer in Garment.all {
     if job.card.is_blocked_by(outer) { not is_worn(moved, outer, second) }
   } by {
     prove not is_worn(plan, outer, job.start)
-    prove outer != job.card.garment
   }
 }
 
@@ -193,8 +184,6 @@ proof fn other_job_can_run(
   prove every dealt in plan.jobs { dealt == job or moved.jobs.has(dealt) }
   prove every card in Card.all {
     if other.card.needs(card) { is_done(moved, card, second) }
-  } by {
-    prove is_done(plan, card, second)
   }
 
   prove every outer in Garment.all {
@@ -233,9 +222,6 @@ proof fn longest_lead_up_is_best(plan: Plan, lead_up: [Job], job: Job) {
     if rival.size > 1 {
       spec rest = rival[..rival.size - 1]
       prove is_chain(plan, rest)
-      prove holds_up(plan, rival[rival.size - 2], job)
-      prove bounds_work(plan, rival[rival.size - 2], seconds)
-      prove rest.sum(each => each.card.seconds) <= seconds
     }
   }
 }

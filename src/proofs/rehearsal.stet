@@ -142,7 +142,6 @@ proof fn no_job_is_left_for_a_bride(plan: Plan, job: Job) {
   if garment == :breeches {
     prove is_worn(plan, :gown, cue) and job.card.is_blocked_by(:gown)
     prove is_calm(plan, job.end() - 1)
-    prove not is_worn(plan, :gown, job.end() - 1)
   } else {
     a_bride_has_played(plan, job.card)
   }
@@ -162,7 +161,6 @@ proof fn a_bride_has_played(plan: Plan, card: Card) {
     }
   } by {
     prove is_calm(plan, mover.start)
-    prove card == mover.card or card == :zip_gown or mover.card.needs(card)
   }
 }
 

@@ -103,18 +103,15 @@ proof fn in_turn(plan: Plan, a: Card, b: Card) {
   claim comes_before(plan, a, b)
 
   is_on_the_board(plan, a)
-  is_on_the_board(plan, b)
+  is_on_the_board(plan, b)  // So both jobs are always found.
   if plan.job_for(a) is some(first) and plan.job_for(b) is some(second) {
-    prove is_calm(plan, second.start)
     prove is_calm(plan, first.end() - 1)
     if b.needs(a) {
       prove is_done(plan, a, second.start)
     } else if a.action == :take_off and b.is_blocked_by(a.garment) {
       prove not is_worn(plan, a.garment, second.start)
-      prove is_done(plan, a, second.start)
     } else {
-      prove not is_worn(plan, b.garment, first.end() - 1)
-      prove first.end() <= second.end()
+      prove first.end() <= second.end()  // The outer garment can't be on before `first` ends.
       apart(plan, a, b)
     }
   }
@@ -130,7 +127,7 @@ proof fn apart(plan: Plan, a: Card, b: Card) {
   claim comes_before(plan, a, b) or comes_before(plan, b, a)
 
   is_on_the_board(plan, a)
-  is_on_the_board(plan, b)
+  is_on_the_board(plan, b)  // So both jobs are always found.
   if plan.job_for(a) is some(first) and plan.job_for(b) is some(second) {
     prove not get_along(plan, first, second)
     prove is_calm(plan, max(first.start, second.start))
@@ -145,6 +142,4 @@ proof fn is_on_the_board(plan: Plan, card: Card) {
     and job.card == card
     and job.start == start_of(plan, card)
     and job.end() <= cue
-
-  prove is_done(plan, card, cue)
 }
