@@ -26,7 +26,7 @@ The game's help page has the rules of the puzzle. These are the finer points.
 - A job that can be done from any side takes up the side where its dresser stands.
 - The board runs to second 12. Cards may be piled on each other, and only a rehearsal objects.
 - Of several conflicts in one second, a job that can't be done comes before two that clash, and then
-  the deck's order decides.
+  the deck's order decides. Of several garments in a job's way, the outermost is named.
 - The dressers freeze at a conflict. The actor still enters at second 8, in whatever is on by then.
 - A conflict after second 8 loses too.
 - The chain describes the board as it's dealt, even if there's a conflict. Of jobs that end together,

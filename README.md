@@ -22,32 +22,66 @@ Space to rehearse. You're told that Ada can't reach it from the front.
 | Tab, `q` | Goes to the next night, quits. Plans aren't saved |
 
 ## What's proved
-These hold for every plan, given the tables of cards and garments.
-- In a rehearsal, no garment comes off while another covers it.
+These hold for every plan, given the tables of cards, garments and nights. They're about what a
+rehearsal finds, and stop before that's put into words or drawn. None says that the program never
+crashes or hangs.
+
+**The plan**
+- No card is on the board twice, and each is one of that night's. No two dressers share a place.
+- Only garments that have a bulk are worn underneath, within the night's limit. Nothing of the
+  bride's shows as the actor leaves the stage.
+
+**The outfit**
+- A garment goes on or comes off exactly when its job ends, unless a conflict has stopped the
+  dressers.
+- No garment comes off, or goes on, while another covers it.
+
+**Conflicts**
 - In a plan that has no conflict, two jobs that overlap never share a dresser's hand or a part of
   the actor, and never want the actor's arms both up and down.
-- A conflict is found exactly when some second breaks a rule. It's in the earliest such second, and
-  the jobs that it blames are at fault.
-- A win has no conflict and no job past the eighth second, and the actor then wears every garment of
-  the bride's, and none of the soldier's but perhaps the breeches.
-- The chain ends at the total time. Nothing holds up its first job, and each of the others follows
-  the last job to hold it up. Which jobs hold up which is only tested.
-- No card is on the board twice, no two dressers share a place, and what's worn underneath is within
-  the night's limit of bulk.
+- The verdict is a conflict exactly when some second breaks a rule. It's in the earliest such
+  second, the jobs that it blames are at fault, and its reason is true of them.
+
+**Winning**
+- You win exactly when there's no conflict and, by the end of the eighth second, the gown is zipped
+  and the actor wears all of the bride's garments, and none of the soldier's but perhaps the breeches.
+- A rehearsal stars its night if it's a win, and changes no other star. Stars only change when you
+  rehearse.
+- No plan wins the dress rehearsal without the corset underneath, or opening night without both the
+  corset and the gloves.
+
+**The chain**
+- It belongs to the plan that was rehearsed. It ends at the total time, and its work and idle time
+  add up to that.
+- A job holds up a later one exactly when the two couldn't share a second. Nothing holds up the
+  chain's first job. Each of the others follows the last job to hold it up, and has a true reason
+  for waiting. No other such chain to the total time has less idle time.
+- It sets the total time. While its cards stay in the same hands and order, with the same sides and
+  garments underneath, no plan without a conflict saves more than its idle time.
+- Its idle times are exact. If the plan has no conflict, any one of its jobs can start that much
+  sooner without causing one. Starting a second sooner still always causes one.
+
+**Rehearsing**
+- Only Space starts a rehearsal. That puts down a card that's held, and otherwise leaves the plan
+  alone. No key then edits the plan until you leave the rehearsal.
 
 ## What's only tested
-- Outfits, conflicts and wins agree with a plain model, for every way to move one card of a solution
-  and for random plans. That covers the rules on which garments block a job, and on fasteners.
-- The chain's idle times are exact, in plans with no conflict.
-- Each night can be won from the keyboard.
-- Nothing runs until you ask, and a rehearsal doesn't change the plan.
-- The screens, the keys, and the reasons and wording in the reports.
+- Which cards wait for a fastener (`Card.needs`), and which garments block a job that only passes
+  them (`Card.is_blocked_by`). The proofs about conflicts and reasons take both as given.
+- Which garments are shown as undone.
+- Those, and outfits, conflicts and wins, agree with a plain model, for every way to move one card
+  of a solution and for random plans.
+- Which conflict is named, of several in one second.
+- Each night can be won. The tests play a solution to each from the keyboard.
+- Undo, and that each night keeps its plan when you press Tab.
+- The screens, the other keys and the wording of the reports.
 
 ## Where things are
 | In src/ | |
 |-|-|
 | wardrobe, cards, nights | The puzzles, as tables |
 | plan, conflicts, rehearsal, chain | The rules |
+| proofs/ | Lemmas about rehearsals, the chain and what has to be worn underneath |
 | app, playback | The state of the game |
 | words, report | Names and sentences |
 | view, planning, watching, help, board, figure | The screens and their keys |
