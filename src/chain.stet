@@ -1,10 +1,10 @@
 // The chain of jobs that sets a plan's total time.
+import ./cards { Card }
 import ./conflicts {
-  Clash, clash, earliest_conflict, get_along, is_calm, is_true_clash, can_run, is_worn, is_done,
+  Clash, can_run, clash, earliest_conflict, get_along, is_calm, is_done, is_true_clash, is_worn,
 }
 import ./plan { Job, Plan }
 import ./wardrobe { Garment }
-import ./cards { Card }
 
 part proofs/chain
 

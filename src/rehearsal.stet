@@ -87,8 +87,6 @@ pub fn Rehearsal.flaws_after(self, seconds: Size) -> List<Flaw> {
 
   now = @outfit_after(seconds)
 
-  // Without this step, the proof needs a long search.
-  prove every garment: Garment { (now.flaw(garment) is none) == now.suits_bride(garment) }
   @plan.night.garments().filter_map(garment => now.flaw(garment))
 }
 
