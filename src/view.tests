@@ -215,6 +215,24 @@ test "the entrance has the board, the verdict, the outfit and the whole chain" {
     """
 }
 
+test "a zip that has no gown isn't told to go sooner" {
+  var player = Player()
+  player.solve()
+  screen = player.press("txox ")
+  expect screen.contains(`"zip gown" can't start until "gown on" is done`)
+  expect screen.contains("7 p zip gown") and not screen.contains("sooner")
+}
+
+test "a wig that's too early for the helmet isn't told to go sooner" {
+  var player = Player(:opening)
+  player.deal(job(:unstrap_helmet, :ada, 0))
+  player.deal(job(:helmet_off, :cleo, 2))
+  player.deal(job(:wig_on, :ben, 2))
+  screen = player.press(" ")
+  expect screen.contains(`"wig on" can't be done with the helmet in the way`)
+  expect screen.contains("3-4 n wig on") and not screen.contains("sooner")
+}
+
 test "the board marks the chain's cards, and a conflict's" {
   var player = Player()
   player.solve()
