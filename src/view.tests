@@ -1,6 +1,6 @@
 // A Session runs the view with no terminal.
 import ./nights { Night }
-import ./plan { Job, Plan, cue }
+import ./plan { Job, Plan, Second, cue }
 import ./rehearsal { Rehearsal }
 import ./samples { job, solution_steps }
 import ./words
@@ -231,6 +231,44 @@ test "a wig that's too early for the helmet isn't told to go sooner" {
   screen = player.press(" ")
   expect screen.contains(`"wig on" can't be done with the helmet in the way`)
   expect screen.contains("3-4 n wig on") and not screen.contains("sooner")
+}
+
+// Reads each "could be 2s sooner" in the chain, as the job that following it would deal.
+fn advice_on(screen: Str, plan: Plan) -> List<Job> {
+  plan.jobs.filter_map(dealt => {
+    face = words.face(dealt.card)
+    after = try screen.cut_text("{face.key} {face.title.pad_end(16)} could be ").1
+    seconds = after.cut('s').0.to_int() else panic("the advice has a number")
+    Job { ..dealt, start: dealt.start - seconds }
+  })
+}
+
+test "a late plan is told which card to move, and how far" {
+  var player = Player()
+  player.solve()
+  player.deal(job(:zip_gown, :cleo, 11))
+  screen = player.press(" ")
+  expect advice_on(screen, player.app.plan) == [job(:zip_gown, :cleo, 6)]
+}
+
+test "a card that's moved as the screen advises meets no conflict" (
+  night: Night,
+  moves: [(u8, Second); 2],
+) {
+  var player = Player(night)
+  player.solve()
+  for (choice, start) in moves {
+    jobs = player.app.plan.jobs
+    player.deal(Job { ..jobs[choice % jobs.size], start })
+    screen = player.press(" ")
+    for advised in advice_on(screen, player.app.plan) {
+      var followed = copy player.app.plan
+      followed.deal(advised)
+      expect Rehearsal(followed).conflict is none
+    }
+
+    _ = player.press(" ")
+  }
 }
 
 test "the board marks the chain's cards, and a conflict's" {
