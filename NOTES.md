@@ -29,8 +29,9 @@ The game's help page has the rules of the puzzle. These are the finer points.
   the deck's order decides. Of several garments in a job's way, the outermost is named.
 - The dressers freeze at a conflict. The actor still enters at second 8, in whatever is on by then.
 - A conflict after second 8 loses too.
-- The chain describes the board as it's dealt, even if there's a conflict. Of jobs that end together,
-  it follows the one with the least idle time behind it.
+- The chain describes the board as it's dealt, even if there's a conflict. Then it names its gaps,
+  but doesn't say that a job could be sooner. Of jobs that end together, it follows the one with the
+  least idle time behind it.
 - Wearing a garment underneath takes its card off the board. Nothing fits underneath in the tech run.
 - A dresser who moves to a side that's taken swaps with whoever is there.
 - Rehearsing puts down a card that's held. Afterward, a conflict's card is selected.

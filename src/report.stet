@@ -69,11 +69,13 @@ fn clash(a: Job, b: Job, reason: Clash) -> Text {
   }
 }
 
-// One line of the chain: when the job runs, and why it doesn't run sooner.
-pub fn link(link: Link) -> Text {
+// One line of the chain: when the job runs, and why it doesn't run sooner. A gap is only sure to
+// be spare time if there's no conflict, since the job may be missing something that belongs there.
+pub fn link(rehearsal: Rehearsal, link: Link) -> Text {
   job = link.job
   seconds = if job.card.seconds == 1 { "{job.end()}" } else { "{job.start + 1}-{job.end()}" }
   why = match link.reason {
+    _ if link.idle > 0 and rehearsal.conflict is not none => "after a gap of {link.idle}s"
     _ if link.idle > 0 => "could be {link.idle}s sooner"
     some(reason) => "waits: {wait(job, reason)}"
     none => ""

@@ -53,7 +53,7 @@ test "three flaws are all named" {
 
 test "a line of the chain has the seconds, the card and the reason" {
   plan = plan_of([job(:unstrap_helmet, :ada, 2), job(:helmet_off, :cleo, 3), job(:wig_on, :ben, 4)])
-  expect critical_chain(plan).map(each_link => link(each_link)) == [
+  expect critical_chain(plan).map(each_link => link(Rehearsal(plan), each_link)) == [
     "    3 a unstrap helmet   could be 2s sooner",
     "    4 b helmet off       waits: fastener",
     "  5-6 n wig on           waits: layers",
@@ -70,6 +70,9 @@ test "each reason for a wait has its words" {
 }
 
 test "a single idle second is pointed out" {
-  expect link(Link { job: job(:zip_gown, :cleo, 7), reason: :fastener, idle: 1 })
+  zip = job(:zip_gown, :cleo, 7)
+  var plan = solution(:tech)
+  plan.deal(zip)
+  expect link(Rehearsal(plan), Link { job: zip, reason: :fastener, idle: 1 })
     .ends_with("could be 1s sooner")
 }

@@ -230,7 +230,8 @@ test "a wig that's too early for the helmet isn't told to go sooner" {
   player.deal(job(:wig_on, :ben, 2))
   screen = player.press(" ")
   expect screen.contains(`"wig on" can't be done with the helmet in the way`)
-  expect screen.contains("3-4 n wig on") and not screen.contains("sooner")
+  expect screen.contains("3-4 n wig on           after a gap of 1s")
+    and not screen.contains("sooner")
 }
 
 // Reads each "could be 2s sooner" in the chain, as the job that following it would deal.

@@ -69,7 +69,7 @@ fn chain(playback: Playback) {
   total = playback.rehearsal.plan.total_time()
   ui.label("── The chain that makes it {total}s", style: Style { color: :yellow, bold: true })
   if playback.chain.is_empty() { ui.label("   No cards are on the board.") }
-  for link in playback.chain { ui.label(report.link(link)) }
+  for link in playback.chain { ui.label(report.link(playback.rehearsal, link)) }
 }
 
 pub fn handle_keys(edit playback: Playback) {
