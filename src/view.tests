@@ -375,6 +375,15 @@ test "a screen of any size can be drawn" (columns: u8, rows: u8) {
   expect player.press().contains("Ada") == (columns >= 80 and rows >= 24)
 }
 
+test "z takes no card off a board that's too big for the terminal" {
+  var player = Player()
+  _ = player.press("a\r")
+  player.session.resize((79, 24))
+  expect player.press("z").contains("Please make the terminal")
+  player.session.resize((80, 24))
+  expect player.press().contains("✓a")
+}
+
 test "the game opens on its help, which ? brings back" {
   var player = Player { app: App(:tech), session: ui.Session.new((80, 24)) }
   page = player.press()
