@@ -46,6 +46,10 @@ fn Player.wait(edit self, half_seconds: Int) -> Text {
   @press()
 }
 
+fn Player.events_but_quit(self) -> List<tui.Event> {
+  @session.active_events().filter(event => event is not :key(:char('q'), _))
+}
+
 // Picks a card up, takes it to the board's corner, and from there to its place.
 fn Player.deal(edit self, dealt: Job) {
   rows = if dealt.card.hands == 2 {
@@ -382,6 +386,36 @@ test "z takes no card off a board that's too big for the terminal" {
   expect player.press("z").contains("Please make the terminal")
   player.session.resize((80, 24))
   expect player.press().contains("✓a")
+}
+
+test "the game is as it was left, whatever happens while the terminal is too small" (
+  seen: [u8; 6],
+  unseen: [u8; 3],
+  is_narrow: Bool,
+) {
+  var player = Player(:dress)
+  _ = player.press("a\rb\r")
+  for choice in seen {
+    events = player.events_but_quit()
+    player.session.send_event(events[choice % events.size])
+    _ = player.press()
+  }
+
+  (screen, plan, events) = (player.press(), copy player.app.plan, player.events_but_quit())
+  player.session.resize(if is_narrow { (79, 24) } else { (80, 23) })
+  for choice in unseen { player.session.send_event(events[choice % events.size]) }
+  _ = player.wait(2)
+  player.session.resize((80, 24))
+  expect player.press() == screen and player.app.plan == plan
+}
+
+test "q works in a terminal that's too small, and still asks first" {
+  var player = Player()
+  _ = player.press("a\r")
+  player.session.resize((40, 10))
+  expect player.press("q").contains("aren't saved") and not player.session.has_quit()
+  _ = player.press("y")
+  expect player.session.has_quit()
 }
 
 test "the game opens on its help, which ? brings back" {
