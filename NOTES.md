@@ -37,4 +37,5 @@ The game's help page has the rules of the puzzle. These are the finer points.
 - Rehearsing puts down a card that's held. Afterward, a conflict's card is selected.
 - A rehearsal plays at twice real speed, and stops at the entrance.
 - Every night is open from the start, and keeps its own plan and undo. A star stays once it's won.
+- While the terminal is too small, the game waits: a rehearsal pauses, and the keys can only quit.
 - `q` asks first if any night has cards on its board.

@@ -29,22 +29,26 @@ pub fn show(edit app: App) {
   // Only a rehearsal gives a star.
   claim if app.won != (old app).won { App.rehearse called }
 
+  var is_too_small = false
   ui.with_size((columns, rows) => {
-    if columns < min_columns or rows < min_rows {
+    is_too_small = columns < min_columns or rows < min_rows
+    if is_too_small {
       ui.text("Please make the terminal at least {min_columns} by {min_rows}, or press q to quit.")
     } else {
       ui.column(width: :fixed(min_columns), height: :fixed(min_rows), () => screen(app))
     }
   })
 
-  if app.is_confirming_quit { quit_dialog(edit app) } else { handle_keys(edit app) }
-}
-
-fn handle_keys(edit app: App) {
+  if app.is_confirming_quit { return quit_dialog(edit app) }
   if ui.is_pressed(:char('q')) {
     if app.has_work() { app.is_confirming_quit = true } else { ui.quit() }
   }
 
+  // The game waits while the player can't see it.
+  if not is_too_small { handle_keys(edit app) }
+}
+
+fn handle_keys(edit app: App) {
   if ui.is_pressed(:char('?')) { app.is_reading_help = not app.is_reading_help }
   if ui.is_pressed(:tab) { return app.next_night() }
 
