@@ -32,6 +32,8 @@ pub type App {
   shelf: Map<Night, Shelved> = Map(),
 }
   claim every night, shelved in @shelf { shelved.plan.night == night }
+  // A card that's held can always be put down.
+  claim if @mode is :holding(job) { @plan.accepts(job) }
 
 pub fn App.new(night: Night) -> App { App { plan: Plan(night), is_reading_help: true } }
 
@@ -158,8 +160,11 @@ pub spec fn App.is_up_to_date(self) -> Bool {
 
 // A card that's held is put down first, since the player sees it on the board.
 pub fn App.rehearse(edit self) {
-  claim @plan == old @plan
-    or (old @mode is :holding(job) and @plan.is_after_dealing(old @plan, job))
+  claim match old @mode {
+    :choosing => @plan == old @plan
+    :holding(job) => @plan.is_after_dealing(old @plan, job)
+  }
+
   claim @playback is some(shown) and shown.rehearsal.plan == @plan and every night: Night {
     @won.has(night)
       == ((old @won).has(night) or (night == @plan.night and shown.rehearsal.verdict() is :on_cue))

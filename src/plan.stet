@@ -91,12 +91,15 @@ pub spec fn Plan.is_after_dealing(self, earlier: Plan, job: Job) -> Bool {
     and (every other in earlier.jobs { other.card == job.card or @jobs.has(other) })
 }
 
+pub spec fn Plan.accepts(self, job: Job) -> Bool {
+  @night.includes(job.card.garment)
+    and not @underneath.has(job.card.garment)
+    and job.end() <= board_seconds
+}
+
 // Puts a card on the board, or moves it if it's there already.
 pub fn Plan.deal(edit self, job: Job) {
-  claim succeeds
-    == (@night.includes(job.card.garment)
-      and not @underneath.has(job.card.garment)
-      and job.end() <= board_seconds)
+  claim succeeds == @accepts(job)
   claim if succeeds { @is_after_dealing(old self, job) } else { self == old self }
 
   if not @night.includes(job.card.garment) { fail Refusal.not_tonight }
