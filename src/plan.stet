@@ -49,15 +49,13 @@ pub type Plan {
   }
   // What's worn underneath is tonight's, can be worn there, and fits under the uniform.
   claim every garment in @underneath { @night.includes(garment) and garment.bulk is not none }
-  claim @underneath.sum(garment => bulk_of(garment)) <= @night.room
+  claim @underneath.sum(garment => garment.bulk else 0) <= @night.room
   // No two dressers stand in one place.
   claim @stations[0] != @stations[1]
     and @stations[0] != @stations[2]
     and @stations[1] != @stations[2]
 
 pub type Refusal = not_tonight | already_worn | off_the_board | would_show | too_bulky
-
-fn bulk_of(garment: Garment) -> Size { garment.bulk else 0 }
 
 pub fn Plan.new(night: Night) -> Plan { Plan { night } }
 
@@ -68,7 +66,7 @@ pub fn Plan.working_side(self, job: Job) -> Side { job.card.side else @station(j
 
 pub fn Plan.job_for(self, card: Card) -> Job? { @jobs.first_where(job => job.card == card) }
 
-pub fn Plan.bulk(self) -> Int { @underneath.sum(garment => bulk_of(garment)) }
+pub fn Plan.bulk(self) -> Int { @underneath.sum(garment => garment.bulk else 0) }
 
 // When the last job ends.
 pub fn Plan.total_time(self) -> Size {

@@ -5,7 +5,17 @@ part of rehearsal
 pub proof fn the_actor_leaves_as_a_soldier(plan: Plan, garment: Garment) {
   require garment.role == :bride
 
-  claim not garment.shows_in(exit_outfit(plan).worn)
+  spec worn = exit_outfit(plan).worn
+  claim not garment.shows_in(worn)
+
+  // The same from the tables alone, in case `shows_in` is wrong.
+  claim if worn.has(garment) {
+    every part in garment.parts {
+      any outer in worn {
+        outer.role == :soldier and Int(outer) > Int(garment) and outer.parts.has(part)
+      }
+    }
+  }
 }
 
 // A garment goes on or comes off just as its job ends, unless the dressers are stuck by then.
