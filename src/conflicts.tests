@@ -33,6 +33,22 @@ test "a garment can't go on under another, even one that's coming off in that se
   expect passes([job(:left_boot_off, :ben, 3), job(:left_slipper_on, :ada, 4)])
 }
 
+test "the breeches come off only over bare feet" {
+  down_to_one_boot: List<Job> = [
+    job(:gauntlets_off, :ada, 0),
+    job(:left_boot_off, :ben, 0),
+    job(:unbuckle_belt, :ada, 1),
+    job(:belt_off, :ben, 2),
+    job(:unbutton_coat, :ada, 2),
+    job(:coat_off, :cleo, 3),
+  ]
+  (boot, breeches) = (job(:right_boot_off, :ada, 4), job(:breeches_off, :ada, 6))
+  expect obstacle_in(down_to_one_boot + [breeches]) == (6, :covered_by(:right_boot))
+  expect passes(down_to_one_boot + [boot, breeches])
+  expect obstacle_in(down_to_one_boot + [boot, job(:left_slipper_on, :ben, 5), breeches])
+    == (6, :covered_by(:left_slipper))
+}
+
 test "a fastener has to be dealt with in its turn" {
   expect obstacle_in([job(:helmet_off, :cleo, 0)]) == (0, :waits_for(:unstrap_helmet))
   expect passes([job(:unstrap_helmet, :ada, 0), job(:helmet_off, :cleo, 1)])

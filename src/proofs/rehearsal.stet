@@ -90,6 +90,39 @@ proof fn stays_put_while_covered(
   }
 }
 
+// Nor is one pulled through another, as the breeches would be through a boot.
+pub proof fn nothing_passes_under(
+  rehearsal: Rehearsal,
+  seconds: Second,
+  job: Job,
+  outer: Garment,
+  part: Part,
+) {
+  require rehearsal.plan.jobs.has(job), job.start <= seconds < job.start + job.card.seconds
+  require rehearsal.outfit_after(seconds).worn.has(outer)
+  require Int(job.card.garment) < Int(outer), job.card.parts().has(part), outer.parts.has(part)
+
+  claim rehearsal.conflict is some(conflict) and conflict.second <= seconds
+
+  if rehearsal.progress(seconds + 1) > seconds {
+    prove job.card.is_blocked_by(outer)
+    prove is_calm(rehearsal.plan, seconds)
+  }
+}
+
+// The harm: nothing comes off while it's done up, and nothing is done up before it's on.
+pub proof fn fasteners_take_their_turn(rehearsal: Rehearsal, job: Job, earlier: Card) {
+  require rehearsal.plan.jobs.has(job), earlier.garment == job.card.garment
+  require (earlier.action, job.card.action) is (:unfasten, :take_off) | (:put_on, :fasten)
+
+  spec is_stuck = rehearsal.conflict is some(conflict) and conflict.second <= job.start
+  claim is_stuck or any done in rehearsal.plan.jobs {
+    done.card == earlier and done.start + earlier.seconds <= job.start
+  }
+
+  if not is_stuck { prove is_calm(rehearsal.plan, job.start) }
+}
+
 // The harm: a win never sends the actor on with a piece of the bride missing, or with anything of
 // the soldier's but the breeches, which the gown hides.
 pub proof fn a_win_is_a_whole_bride(rehearsal: Rehearsal, garment: Garment) {
