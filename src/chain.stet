@@ -84,6 +84,8 @@ fn chain_to_latest(plan: Plan, candidates: [Job]) -> List<Job> {
     }
   }
 
+  decreases candidates.map(job => job.end()).max() else 0
+
   end = candidates.map(job => job.end()).max() else return []
   var best = List<Job>()
   for at, job in candidates {

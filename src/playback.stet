@@ -14,6 +14,8 @@ pub type Playback {
 
 pub fn Playback.new(plan: Plan) -> Playback {
   claim result.rehearsal.plan == plan
+  claim terminates
+  claim never panics except ["deep recursion"]
 
   Playback { rehearsal: Rehearsal(plan), chain: critical_chain(plan) }
 }
