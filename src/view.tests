@@ -139,6 +139,37 @@ test "z undoes each change, and skips those that changed nothing" {
   expect player.app.plan == Plan(:dress)
 }
 
+test "the planning screen has the board, what's underneath, and each card's needs" {
+  var player = Player(:opening)
+  player.solve()
+  expect player.press() == """
+    EIGHT SECONDS IN THE WINGS     Tab:  Tech run   Dress rehearsal   Opening night
+    second  1     2     3     4     5     6     7     8     ┃9    10    11    12
+    Ada   L astrapcbucklfbuttn·     o+gown      s+slipt+veil┃     ·     ·     ·
+    front R e-gaunc     f     ·     o           u+bouqt     ┃     ·     ·     ·
+    Ben   L ·     ·     n+wig       ·     ·     ·     ·     ┃     ·     ·     ·
+    right R ·     ·     n           ·     ·     ·     ·     ┃     ·     ·     ·
+    Cleo  L h-bootb-helmd-beltg-coat·     ·     pzip  ·     ┃     ·     ·     ·
+    back  R ·     i-bootr+slipg     ·     ·     l+pearls    ┃     ·     ·     ·
+    Underneath (bulk 3 of 3):  [w] corset 2  [ ] pearls 1  [w] gloves 1  [ ] wig 2
+    ── Soldier off ───────────────── ── Bride on ────────────────────      ▄█▄
+    ✓a unstrap helmet   1s •  front  ≈k corset on        2s •• back ↑    ▄█████▄
+    ✓b helmet off       1s •  back   ✓l pearls on        2s •  back      ▐│o o│▌
+    ✓c unbuckle belt    1s •• front↑ ≈m gloves on        2s •• front↓     ╚═╦═╝
+    ✓d sword belt off   1s •  left ↑ ✓n wig on           2s •• any       ▄▓▓▓▓▓▄
+    ✓e gauntlets off    1s •  front↓ ✓o gown on          2s •• any  ↑    /▓▓:▓▓\\
+    ✓f unbutton coat    1s •• front  ✓p zip gown         1s •  back     / ▓▓:▓▓ \\
+    ✓g coat off         1s •• back ↓ ✓r left slipper on  1s •  left    █  ══■══╕ █
+    ✓h left boot off    1s •  left   ✓s right slipper on 1s •  right      ▒▒│▒▒┼
+    ✓i right boot off   1s •  right  ✓t veil on          1s •• any        ▒▒│▒▒│
+     j breeches off     2s •• any    ✓u bouquet in hand  1s •  front↓    ▄██ ██▄
+    veil on: 1s, both hands, from any side.
+    Takes the head. Not while wearing: helmet.
+
+    a-u pick up  w underneath  1-3 dressers  Space rehearse  z undo  ? help  q quit
+    """
+}
+
 test "every night can be won from the keyboard" {
   var player = Player(each(Night.all))
   player.solve()
@@ -344,7 +375,8 @@ test "a late change can be followed past the entrance" {
   var player = Player()
   player.solve()
   player.deal(job(:veil_on, :ada, 9))
-  expect player.press(" \r{right.repeat(5)}").contains("After 10s")
+  screen = player.press(" \r{right.repeat(5)}")
+  expect screen.contains("After 10s") and garments_listed(screen) == ["veil", "gown", "breeches"]
 }
 
 test "a held card takes part in the rehearsal, and a conflict's card is then selected" {
@@ -428,7 +460,9 @@ test "the game opens on its help, which ? brings back" {
 
 test "q asks first if a plan would be lost, even another night's" {
   var player = Player()
-  expect player.press("a\r\tq").contains("aren't saved") and not player.session.has_quit()
+  expect player.press("a\rq").contains("aren't saved") and not player.session.has_quit()
+  expect not player.press(escape).contains("aren't saved")
+  expect player.press("\tq").contains("aren't saved") and not player.session.has_quit()
   expect not player.press("n").contains("aren't saved") and player.app.mode is :choosing
   _ = player.press("qy")
   expect player.session.has_quit()
