@@ -157,6 +157,7 @@ proof fn moved_job_can_run(plan: Plan, job: Job, sooner: Job, moved: Plan, secon
     tied_jobs_clash(plan, job, other)
   }
 
+  // So its fasteners are done, and nothing is in its way.
   prove every card in Card.all {
     if job.card.needs(card) { is_done(moved, card, second) }
   }
@@ -182,6 +183,8 @@ proof fn other_job_can_run(
   claim can_run(moved, other, second)
 
   prove every dealt in plan.jobs { dealt == job or moved.jobs.has(dealt) }
+
+  // Its fasteners are still done, and nothing has come into its way.
   prove every card in Card.all {
     if other.card.needs(card) { is_done(moved, card, second) }
   }

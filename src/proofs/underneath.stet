@@ -102,7 +102,7 @@ proof fn in_turn(plan: Plan, a: Card, b: Card) {
 
   claim comes_before(plan, a, b)
 
-  is_on_the_board(plan, a)
+  is_on_the_board(plan, a)  // A win needs both cards.
   is_on_the_board(plan, b)  // So both jobs are always found.
   if plan.job_for(a) is some(first) and plan.job_for(b) is some(second) {
     prove is_calm(plan, first.end() - 1)
