@@ -5,6 +5,13 @@ SPEC.md is a short brief, so these were decided here.
 - **Does a dresser move during the change?** No. Each keeps one of the actor's four sides.
 - **Does all of the soldier have to come off?** No. What the bride's costume hides may stay on.
 - **Should plans be saved?** The brief doesn't ask for it, so they last until the program ends.
+- **Should `q` always ask?** It only asks if a card has been put down on some board. So it can lose
+  the dressers' sides and what's underneath, and it lies among the cards' keys, between `p` and `r`.
+- **Does "covered" mean out of sight?** No, only that another layer lies over it. So the wig under the
+  veil, the gloves under the bouquet and the corset under an unzipped gown are listed as covered,
+  though the figure shows some of each. The list could go by the figure instead.
+- **Do arms tangle on their way past each other?** No, only on the side where the jobs are. Ada at
+  the front can reach to the left while Ben on the left reaches to the front.
 
 ## Rules that must always hold
 1. A garment never comes off while another covers it.

@@ -14,7 +14,7 @@ Space to rehearse. You're told that Ada can't reach it from the front.
 
 | Key | Does |
 |-|-|
-| `a` to `u`, or the arrows and Enter | Picks up a card. The arrows move it, Enter puts it down, and Esc cancels |
+| `a` to `u` except `q`, or the arrows and Enter | Picks up a card. The arrows move it, Enter puts it down, and Esc cancels |
 | `x`, `z` | Takes the selected card off the board, undoes a change |
 | `w` | Wears the selected card's garment underneath, or stops wearing it |
 | `1`, `2`, `3` | Moves a dresser to the actor's next side |
@@ -23,8 +23,7 @@ Space to rehearse. You're told that Ada can't reach it from the front.
 
 ## What's proved
 These hold for every plan, given the tables of cards, garments and nights. They're about what a
-rehearsal finds, and stop before that's put into words or drawn. None says that the program never
-crashes or hangs.
+rehearsal finds, and stop before that's put into words or drawn.
 
 **The plan**
 - No card is on the board twice, and each is one of that night's. No two dressers share a place.
@@ -34,7 +33,9 @@ crashes or hangs.
 **The outfit**
 - A garment goes on or comes off exactly when its job ends, unless a conflict has stopped the
   dressers.
-- No garment comes off, or goes on, while another covers it.
+- No garment comes off, or goes on, while another covers it. No job passes under a garment that's
+  worn, as the breeches would under a boot.
+- Nothing comes off before it's undone, or is done up before it's on.
 
 **Conflicts**
 - In a plan that has no conflict, two jobs that overlap never share a dresser's hand or a part of
@@ -62,19 +63,24 @@ crashes or hangs.
   sooner without causing one. Starting a second sooner still always causes one.
 
 **Rehearsing**
-- Only Space starts a rehearsal. That puts down a card that's held, and otherwise leaves the plan
-  alone. No key then edits the plan until you leave the rehearsal.
+- No key but Space starts a rehearsal. Starting one puts down a card that's held, and otherwise
+  leaves the plan alone. No key then edits the plan until you leave the rehearsal.
+- The search for the conflict and the chain ends, and can only crash by running out of stack or
+  memory.
 
 ## What's only tested
-- Which cards wait for a fastener (`Card.needs`), and which garments block a job that only passes
-  them (`Card.is_blocked_by`). The proofs about conflicts and reasons take both as given.
+- A job waits for no other fastener (`Card.needs`) or garment (`Card.is_blocked_by`) than those
+  above. The proofs about conflicts and reasons take both as given.
 - Which garments are shown as undone.
 - Those, and outfits, conflicts and wins, agree with a plain model, for every way to move one card
   of a solution and for random plans.
 - Which conflict is named, of several in one second.
 - Each night can be won. The tests play a solution to each from the keyboard.
 - Undo, and that each night keeps its plan when you press Tab.
-- The screens, the other keys and the wording of the reports.
+- Space does start a rehearsal, and does nothing else to the plan first.
+- The screens, the other keys and the wording of the reports, including which flaws are named at the
+  entrance, and that "could be sooner" is only said of a plan with no conflict.
+- The rest of the program doesn't crash or hang, on random keys and at any size of terminal.
 
 ## Where things are
 | In src/ | |
