@@ -1,17 +1,7 @@
 # Notes
 
 ## Open questions
-SPEC.md is a short brief, so these were decided here.
-- **Does a dresser move during the change?** No. Each keeps one of the actor's four sides.
-- **Does all of the soldier have to come off?** No. What the bride's costume hides may stay on.
-- **Should plans be saved?** The brief doesn't ask for it, so they last until the program ends.
-- **Should `q` always ask?** It only asks if a card has been put down on some board. So it can lose
-  the dressers' sides and what's underneath, and it lies among the cards' keys, between `p` and `r`.
-- **Does "covered" mean out of sight?** No, only that another layer lies over it. So the wig under the
-  veil, the gloves under the bouquet and the corset under an unzipped gown are listed as covered,
-  though the figure shows some of each. The list could go by the figure instead.
-- **Do arms tangle on their way past each other?** No, only on the side where the jobs are. Ada at
-  the front can reach to the left while Ben on the left reaches to the front.
+None.
 
 ## Rules that must always hold
 1. A garment never comes off while another covers it.
@@ -23,6 +13,11 @@ SPEC.md is a short brief, so these were decided here.
 7. Every puzzle can be solved.
 8. What I wear underneath matters. The dress rehearsal can't be won without the corset there, nor
    opening night without the corset and the gloves. None of it shows as the soldier leaves.
+9. From any plan, taking the wardrobe mistress's advice again and again ends in a plan that wins.
+10. She never tells me to take off a card, move a dresser or change what's underneath when my plan
+    can be finished, which is when dealing more cards, or none, makes it a win.
+11. Asking her starts no rehearsal and, beyond putting down a held card, changes no plan.
+12. I never see or take advice that was meant for another plan.
 
 ## Other rules
 The game's help page has the rules of the puzzle. These are the finer points.
@@ -31,6 +26,9 @@ The game's help page has the rules of the puzzle. These are the finer points.
   helmet is worn. The layers have one fixed order.
 - Boots and slippers take the legs, since the actor can lift only one foot at a time.
 - A job that can be done from any side takes up the side where its dresser stands.
+- A dresser keeps one side for the whole change.
+- Arms only tangle on the side where the jobs are, and not on their way past each other.
+- A garment is listed as "covered" when another layer lies over it, even if the figure shows some.
 - The board runs to second 12. Cards may be piled on each other, and only a rehearsal objects.
 - Of several conflicts in one second, a job that can't be done comes before two that clash, and then
   the deck's order decides. Of several garments in a job's way, the outermost is named.
@@ -45,4 +43,15 @@ The game's help page has the rules of the puzzle. These are the finer points.
 - A rehearsal plays at twice real speed, and stops at the entrance.
 - Every night is open from the start, and keeps its own plan and undo. A star stays once it's won.
 - While the terminal is too small, the game waits: a rehearsal pauses, and the keys can only quit.
-- `q` asks first if any night has cards on its board.
+- `q` asks first only if some night has cards on its board.
+- The wardrobe mistress names a garment to stop wearing that no win has underneath, or else one to
+  wear that every win has there. Of several, she takes the first in the deck.
+- She sends to the empty side the first of Ada, Ben and Cleo whose move lets some board win.
+- To find the card to take off, she goes through the cards by starting second and then in the deck's
+  order, and names the first for which a plan of just it and those before it can't be finished.
+- Of the deals that leave a plan that can be finished, she chooses the earliest second, then the
+  first card in the deck, then the topmost row. She never deals "breeches off".
+- Taking advice selects its card, which for a garment is the card that puts it on. The next card
+  from the deck appears after one that she dealt, as it does after one of mine.
+- A card's key puts advice away even if that card isn't in tonight's deck. A key that the game never
+  uses leaves it showing.
