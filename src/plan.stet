@@ -111,6 +111,17 @@ pub fn Plan.deal(edit self, job: Job) {
 
 pub fn Plan.take_back(edit self, card: Card) { @jobs.retain(job => job.card != card) }
 
+// The same sides and garments underneath, with nothing on the board.
+pub fn Plan.cleared(self) -> Plan { Plan { ..self, jobs: [] } }
+
+pub fn Plan.empty_side(self) -> Side {
+  Side.all.first_where(side => not @stations.has(side)) else panic("there's a side to spare")
+}
+
+pub fn Plan.send_to_empty_side(edit self, dresser: Dresser) {
+  @stations[Int(dresser)] = @empty_side()
+}
+
 // Moves a dresser to the next side of the actor. Anyone who's there swaps places with them.
 pub fn Plan.move_dresser(edit self, dresser: Dresser) {
   from = @station(dresser)

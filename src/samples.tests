@@ -2,6 +2,7 @@
 import ./cards { Card }
 import ./nights { Night }
 import ./plan { Dresser, Hand, Job, Plan, Second }
+import ./rehearsal { Rehearsal }
 import ./wardrobe { Garment }
 
 pub fn job(card: Card, dresser: Dresser, start: Second, hand: Hand = :left) -> Job {
@@ -26,6 +27,8 @@ pub fn attempt(edit plan: Plan, change: Change) {
     :toggle(garment) => plan.toggle_underneath(garment) catch _ {}
   }
 }
+
+pub fn wins(plan: Plan) -> Bool { Rehearsal(plan).verdict() is :on_cue }
 
 // A winning plan for each night.
 pub fn solution(night: Night) -> Plan {

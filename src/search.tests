@@ -1,9 +1,7 @@
 import ./nights { Night }
 import ./plan { board_seconds }
 import ./rehearsal { Rehearsal }
-import ./samples { job, plan_of, solution }
-
-fn wins(plan: Plan) -> Bool { Rehearsal(plan).verdict() is :on_cue }
+import ./samples { job, plan_of, solution, wins }
 
 test "a solution is finished again, whichever of its cards are taken off" (
   night: Night,
