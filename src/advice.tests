@@ -1,4 +1,7 @@
+import ./cards { Side }
+import ./plan { Hand, board_seconds }
 import ./samples { Change, attempt, job, plan_of, solution, wins }
+import ./wardrobe { Garment }
 
 // Takes her advice until she says that the plan is ready, and returns all that she said before.
 fn advice_in_turn(start: Plan) -> List<Advice> {
@@ -87,4 +90,106 @@ test "her advice leads to a win from a random plan" (
   for change in changes { attempt(edit plan, change) }
   expect not advice_in_turn(plan)
     .any(advice => advice is :deal(dealt) and dealt.card == :breeches_off)
+}
+
+// A plain model of her advice. It's told which setups win, and tries every place on the board.
+
+table winning_underneath(night: Night) -> [Garment] {
+  :tech    => []
+  :dress   => [:corset]
+  :opening => [:corset, :gloves]
+}
+
+fn are_winning_sides(night: Night, sides: [Side]) -> Bool {
+  sides.has(:front) and sides.has(:back) and (night != :opening or sides.has(:right))
+}
+
+fn sides_of(plan: Plan) -> List<Side> { Dresser.all.map(dresser => plan.station(dresser)) }
+
+fn model_for_setup(plan: Plan) -> Advice? {
+  wanted = winning_underneath(plan.night)
+  for card in Card.all {
+    if plan.underneath.has(card.garment) and not wanted.has(card.garment) {
+      return :stop_wearing(card)
+    }
+  }
+
+  for card in Card.all {
+    if wanted.has(card.garment) and not plan.underneath.has(card.garment) { return :wear(card) }
+  }
+
+  if are_winning_sides(plan.night, sides_of(plan)) { return none }
+  for dresser in Dresser.all {
+    var sides = sides_of(plan)
+    sides[Int(dresser)] = Side.all.filter(side => not sides.has(side))[0]
+    if are_winning_sides(plan.night, sides) { return :move(dresser) }
+  }
+
+  panic("one move is enough")
+}
+
+fn model_for_board(plan: Plan) -> Advice {
+  var so_far = copy plan
+  for card in Card.all { so_far.take_back(card) }
+  for start in 0..board_seconds {
+    for card in Card.all {
+      if plan.job_for(card) is some(dealt) and dealt.start == start {
+        so_far.deal(dealt)
+        if not can_be_finished(so_far) { return :take_off(card) }
+      }
+    }
+  }
+
+  for start in 0..board_seconds {
+    for card in Card.all.filter(card => card != :breeches_off and plan.job_for(card) is none) {
+      for row in 0..6 {
+        next = job(card, Dresser.all[row / 2], start, Hand.all[row % 2])
+        var more = copy plan
+        more.deal(next) catch _ { continue }
+        if can_be_finished(more) { return :deal(next) }
+      }
+    }
+  }
+
+  :ready
+}
+
+fn model(plan: Plan) -> Advice { model_for_setup(plan) else model_for_board(plan) }
+
+// The same plan, with the dressers standing in each way that they can.
+fn arrangements(plan: Plan) -> List<Plan> {
+  var found: List<Plan> = [plan]
+  for at in 0..24 {
+    for dresser in Dresser.all {
+      var moved = copy found[at]
+      moved.move_dresser(dresser)
+      _ = found.push_unique(moved)
+    }
+  }
+
+  found
+}
+
+test "she agrees with the model on every choice of sides and garments underneath" {
+  plan = each(arrangements(each(choices_underneath(each(Night.all)))))
+  advice = advise(plan)
+  expect advice == model(plan) and advice.applied_to(plan) != plan
+}
+
+// A random setup nearly always loses, so this starts from one that wins.
+test "she agrees with the model on a random board" (
+  night: Night,
+  sides: u8,
+  kept: List<Card>,
+  changes: [Job; 2],
+) {
+  solved = solution(night)
+  choices = arrangements(solved.cleared()).filter(setup => model_for_setup(setup) is none)
+  var plan = copy choices[sides % choices.size]
+  for dealt in solved.jobs.filter(dealt => kept.has(dealt.card)) { plan.deal(dealt) }
+  expect advise(plan) == model(plan)
+  for dealt in changes {
+    attempt(edit plan, :deal(dealt))
+    expect advise(plan) == model(plan)
+  }
 }
