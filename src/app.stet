@@ -1,5 +1,6 @@
 // The state of the game, and what the player can do to it. This module knows nothing about the
 // screen or the keys.
+import ./advice { Advice, advise }
 import ./cards { Card }
 import ./nights { Night }
 import ./plan { Dresser, Hand, Job, Plan, Refusal, board_seconds }
@@ -9,7 +10,7 @@ import ./wardrobe { Role }
 pub type Direction = up | down | left | right
 
 // A card that's held stays where it was in the plan until it's put down.
-pub type Mode = choosing | holding(Job)
+pub type Mode = choosing | holding(Job) | advised(Advice)
 
 // A night's work, while another night is on the screen.
 type Shelved { plan: Plan, past: List<Plan> }
@@ -34,6 +35,8 @@ pub type App {
   claim every night, shelved in @shelf { shelved.plan.night == night }
   // A card that's held can always be put down.
   claim if @mode is :holding(job) { @plan.accepts(job) }
+  // Advice is never left over from another plan.
+  claim if @mode is :advised(advice) { advice == advise(@plan) }
 
 pub fn App.new(night: Night) -> App { App { plan: Plan(night), is_reading_help: true } }
 
@@ -85,9 +88,11 @@ fn nudged(job: Job, direction: Direction) -> Job {
 }
 
 pub fn App.move(edit self, direction: Direction) {
-  match @mode {
-    :choosing => @move_selection(direction)
-    :holding(job) => @mode = :holding(nudged(job, direction))
+  @put_advice_away()
+  if @mode is :holding(job) {
+    @mode = :holding(nudged(job, direction))
+  } else {
+    @move_selection(direction)
   }
 }
 
@@ -145,12 +150,32 @@ pub fn App.toggle_underneath(edit self) {
 }
 
 pub fn App.move_dresser(edit self, dresser: Dresser) {
+  @put_advice_away()
   @revise((edit plan) => plan.move_dresser(dresser))
 }
 
 pub fn App.undo(edit self) {
   @back_to_deck()
   if @past.pop() is some(earlier) { @plan = earlier }
+}
+
+// Like a rehearsal, advice takes in a card that's held.
+pub fn App.ask(edit self) {
+  @put_down()
+  @refusal = none
+  @mode = :advised(advise(@plan))
+}
+
+pub fn App.take_advice(edit self) {
+  :advised(advice) = @mode else return
+  @mode = :choosing
+  @revise((edit plan) => plan = advice.applied_to(plan))
+  if advice.card() is some(card) { @select(card) }
+  if advice is :deal(job) { @last_dealt = job }
+}
+
+pub fn App.put_advice_away(edit self) {
+  if @mode is :advised(_) { @mode = :choosing }
 }
 
 // Any rehearsal that's on the screen is of the plan as it is now.
@@ -161,7 +186,7 @@ pub spec fn App.is_up_to_date(self) -> Bool {
 // A card that's held is put down first, since the player sees it on the board.
 pub fn App.rehearse(edit self) {
   claim match old @mode {
-    :choosing => @plan == old @plan
+    :choosing | :advised(_) => @plan == old @plan
     :holding(job) => @plan.is_after_dealing(old @plan, job)
   }
 
@@ -170,6 +195,7 @@ pub fn App.rehearse(edit self) {
       == ((old @won).has(night) or (night == @plan.night and shown.rehearsal.verdict() is :on_cue))
   }
 
+  @put_advice_away()
   @put_down()
   playback = Playback(@plan)
   if playback.rehearsal.verdict() is :on_cue { @won.add(@plan.night) }

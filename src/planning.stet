@@ -7,6 +7,7 @@ import ./cards { Card }
 import ./figure
 import ./plan { Dresser, Plan }
 import ./rehearsal { exit_outfit }
+import ./report
 import ./wardrobe { Role }
 import ./words
 
@@ -29,7 +30,9 @@ pub fn show(app: App) {
     figure.show(exit_outfit(app.plan), app.selected.pose else :down)
   })
 
-  if app.refusal is some(reason) {
+  if app.mode is :advised(advice) {
+    ui.text(report.advice(app.plan, advice), style: Style { color: :green, bold: true })
+  } else if app.refusal is some(reason) {
     ui.text(words.refusal(reason), style: Style { color: :magenta, bold: true })
   } else {
     ui.text(words.card_details(app.selected, app.plan.night))
@@ -84,10 +87,11 @@ fn card_line(card: Card) -> Text {
 }
 
 pub fn key_hints(app: App) -> Str {
-  if app.mode is :holding(_) {
-    "arrows move  Enter put it down  Esc cancel  x take it back  w wear underneath"
-  } else {
-    "a-u pick up  w underneath  1-3 dressers  Space rehearse  z undo  ? help  q quit"
+  match app.mode {
+    :holding(_) => "arrows move  Enter put it down  Esc cancel  x take back  w underneath  v advice"
+    :advised(:ready) => "Space rehearse  Enter or Esc put the advice away"
+    :advised(_) => "Enter take the advice  Esc put it away"
+    :choosing => "a-u cards  w under  1-3 sides  v advice  Space rehearse  z undo  ? help  q quit"
   }
 }
 
@@ -103,18 +107,24 @@ pub fn handle_keys(edit app: App) {
     if ui.is_pressed(arrow(direction)) { app.move(direction) }
   }
 
-  for card in app.plan.night.cards() {
-    if ui.is_pressed(:char(words.face(card).key)) { app.pick_up(card) }
+  for card in Card.all {
+    if not ui.is_pressed(:char(words.face(card).key)) { continue }
+    if app.plan.night.includes(card.garment) { app.pick_up(card) } else { app.put_advice_away() }
   }
 
   if ui.is_pressed(:enter) {
-    if app.mode is :holding(_) { app.put_down() } else { app.pick_up(app.selected) }
+    match app.mode {
+      :choosing => app.pick_up(app.selected)
+      :holding(_) => app.put_down()
+      :advised(_) => app.take_advice()
+    }
   }
 
   for dresser in Dresser.all {
     if ui.is_pressed(:char(['1', '2', '3'][Int(dresser)])) { app.move_dresser(dresser) }
   }
 
+  if ui.is_pressed(:char('v')) { app.ask() }
   if ui.is_pressed(:char('w')) { app.toggle_underneath() }
   if ui.is_pressed(:char('z')) { app.undo() }
   if ui.is_pressed(:escape) { app.back_to_deck() }

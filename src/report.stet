@@ -1,4 +1,5 @@
-// Puts a rehearsal's findings into words.
+// Puts a rehearsal's findings, and the wardrobe mistress's advice, into words.
+import ./advice { Advice }
 import ./cards { Card }
 import ./chain { Link, Reason }
 import ./conflicts { Clash, Conflict, Obstacle }
@@ -93,4 +94,39 @@ fn wait(job: Job, reason: Reason) -> Text {
     :clash(:opposite_poses) => "arms up/down"
     :clash(:tangled_arms(side)) => "room at {side}"
   }
+}
+
+// What to do, and on the next line, why.
+pub fn advice(plan: Plan, given: Advice) -> Text {
+  (step, why) = match given {
+    :stop_wearing(card) => (
+      "Stop wearing the {card.garment.title} underneath.",
+      "No plan wins with the {card.garment.title} there, wherever the dressers stand.",
+    )
+    :wear(card) => (
+      "Wear the {card.garment.title} underneath.",
+      "No plan wins without the {card.garment.title} there, wherever the dressers stand.",
+    )
+    :move(dresser) => (
+      "Move {dresser.title} to the {plan.empty_side()}.",
+      "No board wins with the dressers on these sides, but one does with {dresser.title} there.",
+    )
+    :take_off(card) => (
+      "Take {quoted(card)} off the board.",
+      "While it and any cards before it stay where they are, no way of dealing the rest makes a bride in {cue} seconds without a conflict.",
+    )
+    :deal(job) => (
+      "Deal {quoted(job.card)} to {place(job)}.",
+      "Your plan doesn't win yet, but with that card there it can still be finished.",
+    )
+    :ready => ("You're ready. Rehearse it!", "This plan wins just as it is.")
+  }
+
+  "Wardrobe mistress: {step}\n{why}"
+}
+
+fn place(job: Job) -> Text {
+  name = job.dresser.title
+  hands = if job.card.hands == 2 { "both of {name}'s hands" } else { "{name}'s {job.hand} hand" }
+  "{hands} {if job.card.seconds == 1 { "in" } else { "from" }} second {job.start + 1}"
 }

@@ -41,6 +41,7 @@ pub fn show(edit app: App) {
 
   if app.is_confirming_quit { return quit_dialog(edit app) }
   if ui.is_pressed(:char('q')) {
+    app.put_advice_away()
     if app.has_work() { app.is_confirming_quit = true } else { ui.quit() }
   }
 
@@ -49,7 +50,11 @@ pub fn show(edit app: App) {
 }
 
 fn handle_keys(edit app: App) {
-  if ui.is_pressed(:char('?')) { app.is_reading_help = not app.is_reading_help }
+  if ui.is_pressed(:char('?')) {
+    app.put_advice_away()
+    app.is_reading_help = not app.is_reading_help
+  }
+
   if ui.is_pressed(:tab) { return app.next_night() }
 
   if app.is_reading_help {

@@ -1,7 +1,8 @@
 // A Session runs the view with no terminal.
 import ./nights { Night }
-import ./plan { Job, Plan, Second, cue }
+import ./plan { Dresser, Job, Plan, Second, cue }
 import ./rehearsal { Rehearsal }
+import ./report
 import ./samples { job, solution_steps }
 import ./words
 
@@ -166,7 +167,7 @@ test "the planning screen has the board, what's underneath, and each card's need
     veil on: 1s, both hands, from any side.
     Takes the head. Not while wearing: helmet.
 
-    a-u pick up  w underneath  1-3 dressers  Space rehearse  z undo  ? help  q quit
+    a-u cards  w under  1-3 sides  v advice  Space rehearse  z undo  ? help  q quit
     """
 }
 
@@ -489,4 +490,93 @@ test "whatever keys are pressed, everything fits on the screen" (night: Night, c
     expect not player.wait(1).contains("…")
     if player.session.has_quit() { return }
   }
+}
+
+const mistress = "Wardrobe mistress"
+
+test "v gives advice, and Esc puts it away" {
+  var player = Player()
+  before = player.press()
+  expect player.press("v").contains(`Deal "unstrap helmet" to Ada's left hand in second 1.`)
+  expect player.wait(5).contains(mistress) and player.app.playback is none
+  expect player.press(escape) == before and player.app.plan == Plan(:tech)
+}
+
+test "Enter takes advice and selects its card, and the next card appears after it" {
+  var player = Player()
+  expect not player.press("v\rv\r").contains(mistress)
+  expect player.app.plan.jobs == [job(:unstrap_helmet, :ada, 0), job(:helmet_off, :ben, 1)]
+  expect player.app.selected == :helmet_off and player.app.mode is :choosing
+  _ = player.press("d")
+  expect player.app.mode == :holding(job(:belt_off, :ben, 2))
+}
+
+test "once the plan is ready, Enter only puts the advice away" {
+  var player = Player()
+  dealt = player.press("v\r".repeat(9))
+  expect player.press("v").contains("You're ready. Rehearse it!")
+  expect player.press("\r") == dealt
+  _ = player.press("z")
+  expect player.app.plan.jobs.size == 8
+}
+
+test "advice mends opening night's setup, and one z undoes the move" {
+  var player = Player(:opening)
+  expect player.press("lwnwv").contains("Stop wearing the pearls underneath.")
+  expect player.press("\rv").contains("Stop wearing the wig underneath.")
+  expect player.press("\rv").contains("Wear the corset underneath.")
+  expect player.press("\rv").contains("Wear the gloves underneath.")
+  expect player.press("\rv").contains("Move Ben to the right.")
+  before = copy player.app.plan
+  _ = player.press("\r")
+  expect Dresser.all.map(dresser => player.app.plan.station(dresser)) == [:front, :right, :back]
+  expect player.app.selected == :gloves_on
+  _ = player.press("z")
+  expect player.app.plan == before
+  expect before.station(:ben) == :left and before.underneath == [:corset, :gloves]
+}
+
+test "one z brings back the card of a garment that she had me wear" {
+  var player = Player(:dress)
+  dealt = player.press("k\r")
+  expect player.press("v\r").contains("≈k") and player.app.plan.jobs.is_empty()
+  expect player.press("z") == dealt
+}
+
+test "asking puts down a card that's held, and Tab leaves the advice behind" {
+  var player = Player()
+  expect player.press("bv").contains(`Take "helmet off" off the board.`)
+  expect not player.press("\t").contains(mistress) and player.app.plan == Plan(:dress)
+  expect not player.press("\t\t").contains(mistress)
+  expect player.app.plan.jobs == [job(:helmet_off, :ada, 0)]
+}
+
+test "every other key puts advice away, and then does what it would have done" {
+  var asked = Player(:dress), plain = Player(:dress)
+  _ = plain.press("kwl\rv{escape}")
+  expect asked.press("kwl\rv").contains(mistress)
+  event = each(plain.session.active_events().filter(event => event is not :key(:enter, _)))
+  asked.session.send_event(event)
+  plain.session.send_event(event)
+  expect asked.press() == plain.press() and asked.app.plan == plain.app.plan
+  expect (asked.app.mode is :advised(_)) == (event is :key(:char('v'), _))
+}
+
+test "v does nothing on the help page or in a rehearsal" {
+  var player = Player()
+  before = player.press(each("?", " "))
+  expect player.press("v") == before and player.app.mode is :choosing
+}
+
+test "her advice wins every night from the keyboard, and always fits on the screen" {
+  var player = Player(each(Night.all))
+  var screen = player.press("s\ra\rjv")
+  while not screen.contains("You're ready") {
+    :advised(advice) = player.app.mode else panic("she has been asked")
+    shown = screen.lines()[20..23].join(" ")
+    expect shown.words().list() == report.advice(player.app.plan, advice).words().list()
+    screen = player.press("\rv")
+  }
+
+  expect player.press(" ").contains("ON CUE!")
 }
