@@ -1,6 +1,7 @@
 // Draws the board: a column for each second, and a lane for each dresser's hand.
 import extra/term_ui as ui
 import extra/tui { Color, Frame, Style }
+import ./advice { Advice }
 import ./app { lane }
 import ./cards { Card }
 import ./plan { Dresser, Hand, Job, Plan, board_seconds, cue }
@@ -16,7 +17,13 @@ pub fn role_color(card: Card) -> Color {
 
 // `held` is drawn over the rest, in place of its card's job in the plan. `playhead` is a second to
 // mark.
-pub fn show(plan: Plan, color_of: fn(Card) -> Color, held: Job? = none, playhead: Int? = none) {
+pub fn show(
+  plan: Plan,
+  color_of: fn(Card) -> Color,
+  held: Job? = none,
+  playhead: Int? = none,
+  advice: Advice? = none,
+) {
   jobs = plan.jobs.filter(job => job.card != held?.card)
   ui.canvas(height: :fixed(height), (edit frame) => {
     draw_grid(edit frame, plan, playhead)
@@ -24,7 +31,12 @@ pub fn show(plan: Plan, color_of: fn(Card) -> Color, held: Job? = none, playhead
       draw_job(edit frame, job, Style { color: color_of(job.card) })
     }
 
-    draw_pileups(edit frame, jobs)
+    if advice is some(:deal(job)) { draw_mark(edit frame, job, words.deal_mark) }
+    if advice is some(:take_off(card)) and plan.job_for(card) is some(job) {
+      draw_mark(edit frame, job, words.take_off_mark)
+    }
+
+    draw_pileups(edit frame, jobs, advice)
     if held is some(job) {
       draw_job(edit frame, job, Style { color: :cyan, bold: true, underline: true })
     }
@@ -69,18 +81,37 @@ fn draw_job(edit frame: Frame, job: Job, style: Style) {
   }
 }
 
+// Fills a job's whole place with `mark`, after its key, so that it shows without color.
+fn draw_mark(edit frame: Frame, job: Job, mark: Str) {
+  text = "{words.face(job.card).key}{mark.repeat(job.card.seconds * cell_width - 1)}"
+  style = Style { color: :green, bold: true }
+  for hand in Hand.all.filter(hand => job.uses(job.dresser, hand)) {
+    frame.put(column_of(job.start), row_of(job.dresser, hand), text, style)
+  }
+}
+
 // Where cards lie on top of each other, their keys are listed, so that none gets lost.
-fn draw_pileups(edit frame: Frame, jobs: [Job]) {
+fn draw_pileups(edit frame: Frame, jobs: [Job], advice: Advice?) {
   for dresser in Dresser.all {
     for hand in Hand.all {
       for second in 0..board_seconds {
         here = jobs.filter(job => job.uses(dresser, hand) and job.runs_in(second))
         if here.size < 2 { continue }
-        keys = here.map(job => "{words.face(job.card).key}").join("")
-        text = if keys.size < cell_width { "!{keys}" } else { "!{keys[..cell_width - 2]}+" }
+        text = pileup_text(here, advice)
         style = Style { color: :magenta, reverse: true }
         frame.put(column_of(second), row_of(dresser, hand), text.pad_end(cell_width), style)
       }
     }
   }
+}
+
+// A card to take off has its mark just after its key.
+fn pileup_text(pile: [Job], advice: Advice?) -> Text {
+  var signs: List<Text> = ["!"]
+  for job in pile {
+    signs.push("{words.face(job.card).key}")
+    if advice == :take_off(job.card) { signs.push(words.take_off_mark) }
+  }
+
+  if signs.size <= cell_width { signs.join("") } else { "{signs[..cell_width - 1].join("")}+" }
 }

@@ -18,10 +18,12 @@ const deck_height = 11
 
 pub fn show(app: App) {
   held = if app.mode is :holding(job) { some(job) } else { none }
+  advice = if app.mode is :advised(given) { some(given) } else { none }
   board.show(
     app.plan,
     card => if card == app.selected { :yellow } else { board.role_color(card) },
     held,
+    advice: advice,
   )
   ui.label(underneath_line(app.plan), style: Style { color: :green })
   ui.row(height: :fixed(deck_height), () => {
@@ -30,8 +32,8 @@ pub fn show(app: App) {
     figure.show(exit_outfit(app.plan), app.selected.pose else :down)
   })
 
-  if app.mode is :advised(advice) {
-    ui.text(report.advice(app.plan, advice), style: Style { color: :green, bold: true })
+  if advice is some(given) {
+    ui.text(report.advice(app.plan, given), style: Style { color: :green, bold: true })
   } else if app.refusal is some(reason) {
     ui.text(words.refusal(reason), style: Style { color: :magenta, bold: true })
   } else {

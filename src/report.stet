@@ -5,7 +5,7 @@ import ./chain { Link, Reason }
 import ./conflicts { Clash, Conflict, Obstacle }
 import ./plan { Job, Plan, cue }
 import ./rehearsal { Flaw, Rehearsal }
-import ./words { title }
+import ./words { deal_mark, take_off_mark, title }
 
 // With more than this, the verdict wouldn't fit on two lines.
 const max_flaws_named = 3
@@ -112,12 +112,12 @@ pub fn advice(plan: Plan, given: Advice) -> Text {
       "No board wins with the dressers on these sides, but one does with {dresser.title} there.",
     )
     :take_off(card) => (
-      "Take {quoted(card)} off the board.",
+      "Take {quoted(card)} off the board. It's marked {take_off_mark}.",
       "While it and any cards before it stay where they are, no way of dealing the rest makes a bride in {cue} seconds without a conflict.",
     )
     :deal(job) => (
       "Deal {quoted(job.card)} to {place(job)}.",
-      "Your plan doesn't win yet, but with that card there it can still be finished.",
+      "Your plan doesn't win yet, but with that card on {deal_mark} it can still be finished.",
     )
     :ready => ("You're ready. Rehearse it!", "This plan wins just as it is.")
   }

@@ -580,3 +580,48 @@ test "her advice wins every night from the keyboard, and always fits on the scre
 
   expect player.press(" ").contains("ON CUE!")
 }
+
+test "advice to deal shades the card's whole place on the board" {
+  var player = Player()
+  expect player.press("{"v\r".repeat(6)}v") == """
+    EIGHT SECONDS IN THE WINGS     Tab:  Tech run   Dress rehearsal   Opening night
+    second  1     2     3     4     5     6     7     8     ┃9    10    11    12
+    Ada   L astrapcbuckld-beltfbuttn·     o▒▒▒▒▒▒▒▒▒▒▒·     ┃     ·     ·     ·
+    front R ·     c     ·     f     ·     o▒▒▒▒▒▒▒▒▒▒▒·     ┃     ·     ·     ·
+    Ben   L ·     b-helm·     ·     ·     ·     ·     ·     ┃     ·     ·     ·
+    left  R ·     ·     ·     ·     ·     ·     ·     ·     ┃     ·     ·     ·
+    Cleo  L ·     ·     ·     ·     g-coat·     ·     ·     ┃     ·     ·     ·
+    back  R ·     ·     ·     ·     g     ·     ·     ·     ┃     ·     ·     ·
+    Underneath: nothing fits tonight
+    ── Soldier off ───────────────── ── Bride on ────────────────────      ▄█▄
+    ✓a unstrap helmet   1s •  front   o gown on          2s •• any  ↑    ▄█████▄
+    ✓b helmet off       1s •  back    p zip gown         1s •  back      ▐│o o│▌
+    ✓c unbuckle belt    1s •• front↑  t veil on          1s •• any        ╚═╦═╝
+    ✓d sword belt off   1s •  left ↑                                     ▄▓▓▓▓▓▄
+    ✓f unbutton coat    1s •• front                                      /▓▓:▓▓\\
+    ✓g coat off         1s •• back ↓                                    / ▓▓:▓▓ \\
+     j breeches off     2s •• any                                      o  ══■══╕ o
+                                                                          ▒▒│▒▒┼
+                                                                          ▒▒│▒▒│
+                                                                          ╯   ╰
+    Wardrobe mistress: Deal "gown on" to both of Ada's hands from second 6.
+    Your plan doesn't win yet, but with that card on ▒ it can still be finished.
+
+    Enter take the advice  Esc put it away
+    """
+}
+
+test "a card to take off is crossed out until the advice is put away" {
+  var player = Player()
+  player.deal(job(:gown_on, :cleo, 10))
+  screen = player.press("v")
+  expect screen.lines()[6..8].all(row => row.ends_with("o✗✗✗✗✗✗✗✗✗✗✗"))
+  expect not player.press(escape).contains("✗")
+}
+
+test "a card to take off is marked in a pile too, however deep" {
+  var player = Player()
+  screen = player.press("c\ra{left}v")
+  expect screen.contains("Ada   L !ac✗  ·") and screen.contains("front R c✗✗✗✗✗·")
+  expect player.press("d{left}\rf{left}\rg{left}v").contains("Ada   L !ac✗d+·")
+}

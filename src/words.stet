@@ -35,6 +35,10 @@ table face_row(card: Card) -> (Char, Str, Str) {
   :hand_bouquet     => ('u', "bouquet in hand", "+bouq")
 }
 
+// What advice draws on the board: the place to deal a card to, and a card to take off.
+pub const deal_mark = "▒"
+pub const take_off_mark = "✗"
+
 pub fn title(card: Card) -> Text { face(card).title }
 
 // All that the player needs to know to place a card.
