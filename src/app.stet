@@ -12,6 +12,9 @@ pub type Direction = up | down | left | right
 // A card that's held stays where it was in the plan until it's put down.
 pub type Mode = choosing | holding(Job) | advised(Advice)
 
+// A win earns a hollow star if the wardrobe mistress has helped with that night.
+pub type Star = full | hollow
+
 // A night's work, while another night is on the screen.
 type Shelved { plan: Plan, past: List<Plan> }
 
@@ -24,7 +27,9 @@ pub type App {
   // The rehearsal that's on the screen, if the player has asked for one.
   pub playback: Playback? = none,
   // The nights that a rehearsal has been on cue for.
-  pub readonly won: Set<Night> = Set(),
+  pub readonly stars: Map<Night, Star> = Map(),
+  // The nights for which any advice but "ready" has been given.
+  pub readonly helped: Set<Night> = Set(),
   pub is_reading_help: Bool = false,
   pub is_confirming_quit: Bool = false,
   last_dealt: Job? = none,
@@ -162,8 +167,10 @@ pub fn App.undo(edit self) {
 // Like a rehearsal, advice takes in a card that's held.
 pub fn App.ask(edit self) {
   @put_down()
+  advice = advise(@plan)
+  if advice is not :ready { @helped.add(@plan.night) }
   @refusal = none
-  @mode = :advised(advise(@plan))
+  @mode = :advised(advice)
 }
 
 pub fn App.take_advice(edit self) {
@@ -191,14 +198,20 @@ pub fn App.rehearse(edit self) {
   }
 
   claim @playback is some(shown) and shown.rehearsal.plan == @plan and every night: Night {
-    @won.has(night)
-      == ((old @won).has(night) or (night == @plan.night and shown.rehearsal.verdict() is :on_cue))
+    @stars.get(night) == match (old @stars).get(night) {
+      none if night == @plan.night and shown.rehearsal.verdict() is :on_cue =>
+        some(if (old @helped).has(night) { Star.hollow } else { Star.full })
+      else => (old @stars).get(night)
+    }
   }
 
   @put_advice_away()
   @put_down()
   playback = Playback(@plan)
-  if playback.rehearsal.verdict() is :on_cue { @won.add(@plan.night) }
+  if playback.rehearsal.verdict() is :on_cue and not @stars.has(@plan.night) {
+    @stars[@plan.night] = if @helped.has(@plan.night) { :hollow } else { :full }
+  }
+
   @playback = playback
 }
 
@@ -209,12 +222,13 @@ pub fn App.leave_rehearsal(edit self) {
 }
 
 pub fn App.next_night(edit self) {
-  claim @plan.night != (old @plan).night and @playback is none and @won == old @won
+  claim @plan.night != (old @plan).night and @playback is none
+  claim @stars == old @stars and @helped == old @helped
 
   night = Night.all[(Int(@plan.night) + 1) % Night.all.size]
   next = @shelf.swap_remove(night) else Shelved { plan: Plan(night), past: [] }
   @shelf[@plan.night] = Shelved { plan: @plan, past: @past }
-  self = App { plan: next.plan, past: next.past, won: @won, shelf: @shelf }
+  self = App { plan: next.plan, past: next.past, stars: @stars, helped: @helped, shelf: @shelf }
 }
 
 // Plans aren't saved, so this is whether quitting would lose any cards that were dealt.

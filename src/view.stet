@@ -27,7 +27,7 @@ pub fn show(edit app: App) {
   claim if (old app).is_up_to_date() { app.is_up_to_date() }
 
   // Only a rehearsal gives a star.
-  claim if app.won != (old app).won { App.rehearse called }
+  claim if app.stars != (old app).stars { App.rehearse called }
 
   var is_too_small = false
   ui.with_size((columns, rows) => {
@@ -104,7 +104,12 @@ fn title_bar(app: App) {
     ui.label("Tab:", style: Style { color: :cyan })
     for night in Night.all {
       is_tonight = night == app.plan.night
-      star = if app.won.has(night) { "★" } else { " " }
+      star = match app.stars.get(night) {
+        some(:full) => "★"
+        some(:hollow) => "☆"
+        none => " "
+      }
+
       ui.label(" ")
       ui.label("{star}{night.title} ", style: Style { reverse: is_tonight, dim: not is_tonight })
     }
