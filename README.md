@@ -18,8 +18,23 @@ Space to rehearse. You're told that Ada can't reach it from the front.
 | `x`, `z` | Takes the selected card off the board, undoes a change |
 | `w` | Wears the selected card's garment underneath, or stops wearing it |
 | `1`, `2`, `3` | Moves a dresser to the actor's next side |
+| `v` | Asks the wardrobe mistress for advice. Enter takes it, and Esc or any other of these keys puts it away |
 | Space | Rehearses, or goes back to the plan. ← and → step through the seconds, and Enter skips to the entrance |
 | Tab, `q` | Goes to the next night, quits. Plans aren't saved |
+
+## Advice
+A plan *can be finished* if dealing more cards, or none, makes it a win. When you press `v`, a card
+that's held is put down, and the wardrobe mistress gives the first of these that applies:
+
+1. A garment to wear underneath, or to stop wearing, if no board wins with what's there.
+2. A dresser to send to the empty side, if no board wins with these sides.
+3. A card to take off, marked `✗` on the board, if the plan can't be finished.
+4. A card to deal, with its place marked `▒`, if the plan doesn't win yet.
+5. "Ready", if it wins.
+
+Taking advice is one change, which `z` undoes. A rehearsal that wins earns its night a ★. But once
+she has given any advice but "ready" for a night, taken or not, a win there earns a hollow star, ☆.
+Undo and Tab don't erase that, and a ★ that's already won stays.
 
 ## What's proved
 These hold for every plan, given the tables of cards, garments and nights. They're about what a
@@ -88,6 +103,7 @@ rehearsal finds, and stop before that's put into words or drawn.
 | wardrobe, cards, nights | The puzzles, as tables |
 | plan, conflicts, rehearsal, chain | The rules |
 | proofs/ | Lemmas about rehearsals, the chain and what has to be worn underneath |
+| search, advice | Whether a plan can be finished, and the next step toward a win |
 | app, playback | The state of the game |
 | words, report | Names and sentences |
 | view, planning, watching, help, board, figure | The screens and their keys |

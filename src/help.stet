@@ -23,6 +23,8 @@ const keys: [(Str, Str)] = [
   ("x, z", "Take the selected card off the board. Undo."),
   ("w", "Wear the selected card's garment underneath, or stop wearing it."),
   ("1, 2, 3", "Move Ada, Ben or Cleo to the actor's next side."),
+  ("v", "Ask the wardrobe mistress for advice. Enter takes it. After any advice"),
+  ("", "but \"ready\", a win that night earns a hollow star (☆) in place of ★."),
   ("Space", "Rehearse. Nothing runs until you ask."),
   ("Tab, ?", "Go to the next night. Show this page."),
 ]

@@ -659,3 +659,10 @@ test "undo and Tab don't erase her help, and other nights aren't affected" {
 
   expect player.press().contains("☆Tech run  ★Dress rehearsal  ★Opening night")
 }
+
+test "the help page explains v and the hollow star" {
+  var player = Player()
+  page = player.press("?")
+  expect page.contains("v         Ask the wardrobe mistress") and page.contains("hollow star (☆)")
+  expect page.lines()[23] == help.key_hints
+}
