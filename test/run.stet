@@ -1,6 +1,7 @@
 // Types into the built program, PROGRAM, on a terminal of its own, and checks what it draws.
 //
-// It loses the first night, and then wins it. Whole screens are tested in src/view.tests.
+// It loses the first night, and then wins it. Then it wins opening night on advice alone, and times
+// each answer. Whole screens are tested in src/view.tests.
 import exec
 import net
 import settings
@@ -16,6 +17,19 @@ fn wait_for(terminal: net.Conn, edit screen: tui.Pane, text: Str) {
   while not screen.frame(0).text().contains(text) {
     output = tasks.limit_waits(10s, () => terminal.next()) catch _ { none }
     _ = screen.push(output else panic("it didn't show {text}, but {screen.frame(0).text()}"))
+  }
+}
+
+fn take_advice_until_ready(terminal: net.Conn, edit screen: tui.Pane) {
+  loop {
+    wait_for(terminal, edit screen, "v advice")
+    asked = Clock.monotonic()
+    terminal.add("v".bytes)
+    wait_for(terminal, edit screen, "Esc put")
+    delay = Clock.monotonic() - asked
+    if delay > 500ms { panic("she took {delay} to answer") }
+    if screen.frame(0).text().contains("You're ready") { return }
+    terminal.add("\r".bytes)
   }
 }
 
@@ -40,6 +54,11 @@ fn main() {
   terminal.add(" c\rf\ro{right}\rt\rp{down}{down}{left}\rb{left.repeat(6)}\rd\rg{down}\r ".bytes)
   wait_for(terminal, edit screen, "ON CUE!")
   wait_for(terminal, edit screen, "THE ENTRANCE")
+
+  terminal.add("\t\t".bytes)
+  take_advice_until_ready(terminal, edit screen)
+  terminal.add(" ".bytes)
+  wait_for(terminal, edit screen, "☆Opening night")
   terminal.add("qy".bytes)
 
   // Read to the end, since it can't end while the terminal's buffer is full.
