@@ -63,6 +63,15 @@ pub table Card.parts(self) -> [Part] {
 // Returns whether this card changes what's worn, and not just a fastener.
 pub fn Card.moves_garment(self) -> Bool { @action is :take_off | :put_on }
 
+pub spec fn card_that_moves(garment: Garment) -> Card {
+  opaque
+
+  claim result.garment == garment
+  claim result.action == if garment.role == :soldier { Action.take_off } else { Action.put_on }
+
+  Card.all.first_where(card => card.garment == garment and card.moves_garment()) else :gown_on
+}
+
 // Returns whether `earlier` has to be finished before this card starts, because of a fastener.
 pub fn Card.needs(self, earlier: Card) -> Bool {
   @garment == earlier.garment

@@ -1,10 +1,10 @@
 // Runs a plan: what the actor wears at each second, and how the entrance goes.
-import ./cards { Card }
+import ./cards { Card, card_that_moves }
 import ./conflicts { Conflict, earliest_conflict, get_along, is_calm, is_done, is_worn }
 import ./plan { Job, Plan, Second, cue }
 import ./wardrobe { Garment, Part }
 
-part proofs/rehearsal, proofs/underneath
+part proofs/rehearsal, proofs/underneath, proofs/win
 
 // `worn` runs from the skin outward. `loose` has those that are worn with a fastener undone.
 pub data Outfit { worn: List<Garment>, loose: List<Garment> }
@@ -105,4 +105,19 @@ pub fn Rehearsal.verdict(self) -> Verdict {
   total = @plan.total_time()
   if not @flaws_after(max(total, cue)).is_empty() { return :unfinished }
   if total > cue { :late } else { :on_cue }
+}
+
+pub spec fn is_needed(plan: Plan, card: Card) -> Bool {
+  plan.night.includes(card.garment)
+    and not plan.underneath.has(card.garment)
+    and card.garment != :breeches
+}
+
+// What a win looks like on the board. `a_win_is_on_cue` proves that a rehearsal agrees.
+pub spec fn is_win(plan: Plan) -> Bool {
+  (every second: Int { is_calm(plan, second) })
+    and (every job in plan.jobs { job.end() <= cue })
+    and (every card: Card {
+      if is_needed(plan, card) { is_done(plan, card, cue) }
+    })
 }

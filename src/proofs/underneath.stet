@@ -57,12 +57,6 @@ pub proof fn opening_night_needs_the_gloves(rehearsal: Rehearsal) {
   }
 }
 
-spec fn is_needed(plan: Plan, card: Card) -> Bool {
-  plan.night.includes(card.garment)
-    and not plan.underneath.has(card.garment)
-    and card.garment != :breeches
-}
-
 spec fn plays_every_card(plan: Plan) -> Bool {
   earliest_conflict(plan) is none and every card: Card {
     if is_needed(plan, card) { is_done(plan, card, cue) }
