@@ -81,6 +81,11 @@ pub spec fn Plan.has_setup_of(self, other: Plan) -> Bool {
   @night == other.night and @underneath == other.underneath and @stations == other.stations
 }
 
+// This plan is `earlier` with more cards dealt, or none.
+pub spec fn Plan.builds_on(self, earlier: Plan) -> Bool {
+  @has_setup_of(earlier) and every job in earlier.jobs { @jobs.has(job) }
+}
+
 // This plan is `earlier`, with `job` in place of any other job for its card.
 pub spec fn Plan.is_after_dealing(self, earlier: Plan, job: Job) -> Bool {
   @has_setup_of(earlier)

@@ -3,40 +3,109 @@
 // A win has every card that's needed, so whether a job meets a conflict comes down to the job
 // itself and to each other job in turn. The search chooses a place for each card so that every two
 // of them agree.
-import ./cards { Card }
-import ./conflicts { clash, reach_obstacle }
+import ./cards { Card, card_that_moves }
+import ./conflicts { can_run, clash, get_along, is_calm, is_done, is_worn, reach_obstacle }
 import ./plan { Dresser, Hand, Job, Plan, cue }
+import ./rehearsal { is_needed, is_win }
+import ./wardrobe { Garment }
+
+part proofs/search
 
 // The places that are still open to one card.
 type Options = List<Job>
 
 // Returns a win that adds cards to this plan, or none, and changes nothing else.
 pub fn finished(plan: Plan) -> Plan? {
+  claim if result is some(whole) { whole.builds_on(plan) and is_win(whole) }
+
   if not plan.jobs.all(job => is_possible(plan, job)) { return none }
+  jobs = try choose(plan, all_options(plan))
+  prove every job in jobs { is_option(plan, job) }
+  prove every job in plan.jobs { jobs.has(job) }
+  prove every card: Card {
+    if is_needed(plan, card) {
+      any job in jobs { job.card == card }
+    }
+  }
+
+  whole = with_jobs(plan, jobs)
+  proof the_same_jobs_agree(plan, jobs, whole)
+  proof agreeing_jobs_win(plan, whole)
+  whole
+}
+
+pub fn can_be_finished(plan: Plan) -> Bool { finished(plan) is not none }
+
+spec fn is_option(plan: Plan, job: Job) -> Bool { plan.accepts(job) and is_possible(plan, job) }
+
+// A card that's on the board has only the place where it is.
+fn all_options(plan: Plan) -> List<Options> {
+  proved require every job in plan.jobs { is_possible(plan, job) }
+
+  claim every options in result {
+    every job in options { is_option(plan, job) }
+  }
+
+  claim every job in plan.jobs {
+    any options in result { options == [job] }
+  }
+
+  claim every card: Card {
+    if is_missing(plan, card) {
+      any options in result {
+        every job in options { job.card == card }
+      }
+    }
+  }
 
   dealt: List<Options> = plan.jobs.map(job => [job])
-  undealt = missing_cards(plan).map(card => places(plan, card))
-  jobs = try choose(plan, dealt + undealt)
+  dealt + missing_cards(plan).map(card => places(plan, card))
+}
 
-  var whole = copy plan
-  for job in jobs {
+fn with_jobs(plan: Plan, jobs: [Job]) -> Plan {
+  proved require every a in jobs {
+    every b in jobs {
+      if a.card == b.card { a == b }
+    }
+  }
+
+  claim result.has_setup_of(plan)
+  claim every job: Job { result.jobs.has(job) == jobs.has(job) }
+
+  var whole = plan.cleared()
+  for at, job in jobs {
+    invariant whole.has_setup_of(plan)
+    invariant every other: Job { whole.jobs.has(other) == jobs[..at].has(other) }
+
     whole.deal(job) catch _ { panic("the plan accepts each of its cards' places") }
   }
 
   whole
 }
 
-pub fn can_be_finished(plan: Plan) -> Bool { finished(plan) is not none }
+pub spec fn is_missing(plan: Plan, card: Card) -> Bool {
+  is_needed(plan, card) and every job in plan.jobs { job.card != card }
+}
 
 // The cards that a win needs and that aren't on the board. The gown hides the breeches.
 pub fn missing_cards(plan: Plan) -> List<Card> {
+  claim every card: Card { result.has(card) == is_missing(plan, card) }
+
+  prove every card: Card {
+    plan.night.cards().has(card) == plan.night.includes(card.garment)
+  }
+
   plan.night.cards().filter(card => {
-    card != :breeches_off and not plan.underneath.has(card.garment) and plan.job_for(card) is none
+    card.garment != :breeches
+      and not plan.underneath.has(card.garment)
+      and plan.job_for(card) is none
   })
 }
 
 // Everywhere that a card could go in a win, by second and then from the board's top row down.
 pub fn places(plan: Plan, card: Card) -> List<Job> {
+  claim every job in result { job.card == card and is_possible(plan, job) }
+
   var found = List<Job>()
   for start in 0..cue {
     for dresser in Dresser.all {
@@ -62,8 +131,21 @@ fn is_in_turn(job: Job, other: Job) -> Bool {
   not (is_outer and other.card.action == :put_on) or job.end() <= other.end()
 }
 
+spec fn go_together(plan: Plan, a: Job, b: Job) -> Bool {
+  opaque
+
+  claim if a.card == b.card { result == (a == b) }
+
+  if a.card == b.card { return a == b }
+  is_in_turn(a, b)
+    and is_in_turn(b, a)
+    and (a.end() <= b.start or b.end() <= a.start or get_along(plan, a, b))
+}
+
 // Returns whether one win could have both of these jobs, as far as the two of them can tell.
 fn agree(plan: Plan, a: Job, b: Job) -> Bool {
+  claim result == go_together(plan, a, b)
+
   if a.card == b.card { return a == b }
 
   are_apart = a.end() <= b.start or b.end() <= a.start
@@ -72,12 +154,38 @@ fn agree(plan: Plan, a: Job, b: Job) -> Bool {
 
 // Takes one of each card's options, such that they all agree. The card with the fewest goes first.
 fn choose(plan: Plan, cards: [Options]) -> List<Job>? {
+  claim if result is some(jobs) {
+    every options in cards {
+      any job in jobs { options.has(job) }
+    }
+  }
+
+  claim if result is some(jobs) {
+    every job in jobs {
+      any options in cards { options.has(job) }
+    }
+  }
+
+  claim if result is some(jobs) {
+    every a in jobs {
+      every b in jobs { go_together(plan, a, b) }
+    }
+  }
+
   // Looking ahead is only worth its time just before a guess.
   var open = if cards.all(options => options.size > 1) { narrowed(plan, cards) } else { copy cards }
   tightest = open.find_min_by(options => options.size) else return []
   for job in open.remove(tightest) {
     rest = open.map(options => options.filter(other => agree(plan, job, other)))
-    if choose(plan, rest) is some(chosen) { return chosen + [job] }
+    if choose(plan, rest) is some(chosen) {
+      prove every other in chosen {
+        go_together(plan, job, other) and go_together(plan, other, job)
+      } by {
+        order_does_not_matter(plan, job, other)
+      }
+
+      return chosen + [job]
+    }
   }
 
   none
