@@ -14,9 +14,24 @@ part proofs/search
 // The places that are still open to one card.
 type Options = List<Job>
 
+pub spec fn finishes(winner: Plan, plan: Plan) -> Bool { winner.builds_on(plan) and is_win(winner) }
+
 // Returns a win that adds cards to this plan, or none, and changes nothing else.
 pub fn finished(plan: Plan) -> Plan? {
-  claim if result is some(whole) { whole.builds_on(plan) and is_win(whole) }
+  claim if result is some(whole) { finishes(whole, plan) }
+  claim every winner: Plan {
+    if finishes(winner, plan) { result is not none }
+  }
+
+  prove every winner: Plan {
+    if finishes(winner, plan) {
+      every job in plan.jobs { is_possible(plan, job) }
+    }
+  } by {
+    prove every job in plan.jobs { is_possible(plan, job) } by {
+      a_winning_job_is_possible(winner, plan, job)
+    }
+  }
 
   if not plan.jobs.all(job => is_possible(plan, job)) { return none }
   jobs = try choose(plan, all_options(plan))
@@ -58,8 +73,21 @@ fn all_options(plan: Plan) -> List<Options> {
     }
   }
 
+  claim every winner: Plan {
+    if finishes(winner, plan) { leave_room_for(winner, plan, result) }
+  }
+
   dealt: List<Options> = plan.jobs.map(job => [job])
-  dealt + missing_cards(plan).map(card => places(plan, card))
+  undealt = missing_cards(plan).map(card => places(plan, card))
+  prove every winner: Plan {
+    if finishes(winner, plan) { leave_room_for(winner, plan, dealt) }
+  }
+
+  prove every winner: Plan {
+    if finishes(winner, plan) { leave_room_for(winner, plan, undealt) }
+  }
+
+  dealt + undealt
 }
 
 fn with_jobs(plan: Plan, jobs: [Job]) -> Plan {
@@ -105,10 +133,27 @@ pub fn missing_cards(plan: Plan) -> List<Card> {
 // Everywhere that a card could go in a win, by second and then from the board's top row down.
 pub fn places(plan: Plan, card: Card) -> List<Job> {
   claim every job in result { job.card == card and is_possible(plan, job) }
+  claim every winner: Plan {
+    if finishes(winner, plan) and is_missing(plan, card) {
+      any job in result { plays(winner, plan, job) }
+    }
+  } by {
+    a_winner_has_a_place(winner, plan, card, result)
+  }
 
   var found = List<Job>()
   for start in 0..cue {
-    for dresser in Dresser.all {
+    invariant every job: Job {
+      if is_place_for(card, job) and job.start < start { found.has(job) }
+    }
+
+    for at, dresser in Dresser.all {
+      invariant every job: Job {
+        if is_place_for(card, job) and (job.start, Int(job.dresser)) < (start, at) {
+          found.has(job)
+        }
+      }
+
       found.push(Job { card, dresser, hand: :left, start })
       if card.hands == 1 { found.push(Job { card, dresser, hand: :right, start }) }
     }
@@ -172,11 +217,34 @@ fn choose(plan: Plan, cards: [Options]) -> List<Job>? {
     }
   }
 
+  claim every winner: Plan {
+    if finishes(winner, plan) and leave_room_for(winner, plan, cards) { result is not none }
+  }
+
   // Looking ahead is only worth its time just before a guess.
   var open = if cards.all(options => options.size > 1) { narrowed(plan, cards) } else { copy cards }
   tightest = open.find_min_by(options => options.size) else return []
-  for job in open.remove(tightest) {
-    rest = open.map(options => options.filter(other => agree(plan, job, other)))
+  prove every winner: Plan {
+    if finishes(winner, plan) and leave_room_for(winner, plan, cards) {
+      leave_room_for(winner, plan, open)
+    }
+  }
+
+  guesses = open.remove(tightest)
+  prove every winner: Plan {
+    if finishes(winner, plan) and leave_room_for(winner, plan, cards) {
+      leave_room_for(winner, plan, open) and any job in guesses { plays(winner, plan, job) }
+    }
+  }
+
+  for at, job in guesses {
+    invariant every winner: Plan {
+      if finishes(winner, plan) and leave_room_for(winner, plan, open) {
+        every failed in guesses[..at] { not plays(winner, plan, failed) }
+      }
+    }
+
+    rest = agreeing_with(plan, job, open)
     if choose(plan, rest) is some(chosen) {
       prove every other in chosen {
         go_together(plan, job, other) and go_together(plan, other, job)
@@ -191,8 +259,34 @@ fn choose(plan: Plan, cards: [Options]) -> List<Job>? {
   none
 }
 
+fn agreeing_with(plan: Plan, job: Job, cards: [Options]) -> List<Options> {
+  claim are_narrower(result, cards)
+  claim every options in result {
+    every other in options { go_together(plan, job, other) }
+  }
+
+  claim every winner: Plan {
+    if finishes(winner, plan) and leave_room_for(winner, plan, cards) and plays(winner, plan, job) {
+      leave_room_for(winner, plan, result)
+    }
+  } by {
+    winning_jobs_agree(winner, plan)
+  }
+
+  cards.map(options => options.filter(other => agree(plan, job, other)))
+}
+
 // Drops each place that would leave some other card with nowhere to go.
 fn narrowed(plan: Plan, cards: [Options]) -> List<Options> {
+  claim are_narrower(result, cards)
+  claim every winner: Plan {
+    if finishes(winner, plan) and leave_room_for(winner, plan, cards) {
+      leave_room_for(winner, plan, result)
+    }
+  } by {
+    winning_jobs_agree(winner, plan)
+  }
+
   cards.map(options => options.filter(job => {
     cards.all(others => others.any(other => agree(plan, job, other)))
   }))

@@ -106,3 +106,107 @@ proof fn nothing_covers_an_agreed_job(
 
   if whole.night.includes(outer) { prove is_needed(plan, card_that_moves(outer)) }
 }
+
+// The search only gives a two-handed card to the left hand, as the keys do.
+spec fn is_place_for(card: Card, job: Job) -> Bool {
+  job.card == card and (card.hands == 1 or job.hand == :left)
+}
+
+spec fn as_searched(plan: Plan, job: Job) -> Job {
+  if job.card.hands == 1 or plan.jobs.has(job) { job } else { Job { ..job, hand: :left } }
+}
+
+// This option is where `winner` has that card.
+pub spec fn plays(winner: Plan, plan: Plan, job: Job) -> Bool {
+  opaque
+  any won in winner.jobs { job == as_searched(plan, won) }
+}
+
+spec fn leave_room_for(winner: Plan, plan: Plan, cards: [Options]) -> Bool {
+  every options in cards {
+    any job in options { plays(winner, plan, job) }
+  }
+}
+
+spec fn are_narrower(after: [Options], before: [Options]) -> Bool {
+  after.size == before.size and every at, options in after {
+    every job in options { before[at].has(job) }
+  }
+}
+
+proof fn a_winning_job_is_possible(winner: Plan, plan: Plan, job: Job) {
+  require finishes(winner, plan), winner.jobs.has(job)
+
+  claim is_possible(plan, job)
+
+  prove is_calm(winner, job.start)
+}
+
+proof fn a_winner_has_a_place(winner: Plan, plan: Plan, card: Card, options: [Job]) {
+  require finishes(winner, plan), is_missing(plan, card)
+  require every job: Job {
+    if is_place_for(card, job) and is_possible(plan, job) { options.has(job) }
+  }
+
+  claim any job in options { plays(winner, plan, job) }
+
+  prove is_needed(winner, card)
+  prove is_done(winner, card, cue)
+
+  if winner.job_for(card) is some(won) {
+    a_winning_job_is_possible(winner, plan, won)
+    prove options.has(as_searched(plan, won))
+    prove plays(winner, plan, as_searched(plan, won))
+  }
+}
+
+proof fn winning_jobs_agree(winner: Plan, plan: Plan) {
+  require finishes(winner, plan)
+
+  claim every a: Job {
+    every b: Job {
+      if plays(winner, plan, a) and plays(winner, plan, b) { go_together(plan, a, b) }
+    }
+  }
+
+  prove every a in winner.jobs {
+    every b in winner.jobs {
+      go_together(plan, as_searched(plan, a), as_searched(plan, b))
+    }
+  } by {
+    two_winning_jobs_agree(winner, plan, a, b)
+  }
+}
+
+proof fn two_winning_jobs_agree(winner: Plan, plan: Plan, a: Job, b: Job) {
+  require finishes(winner, plan), winner.jobs.has(a), winner.jobs.has(b)
+
+  claim go_together(plan, as_searched(plan, a), as_searched(plan, b))
+
+  if a.card == b.card {
+    prove a == b
+  } else {
+    a_winning_job_is_in_turn(winner, a, b)
+    a_winning_job_is_in_turn(winner, b, a)
+    prove is_calm(winner, max(a.start, b.start))
+    prove a.end() <= b.start or b.end() <= a.start or get_along(winner, a, b)
+  }
+}
+
+proof fn a_winning_job_is_in_turn(winner: Plan, job: Job, other: Job) {
+  require is_win(winner), winner.jobs.has(job), winner.jobs.has(other)
+
+  claim is_in_turn(job, other)
+
+  prove is_calm(winner, job.start) and is_calm(winner, job.end() - 1)
+  prove every same in winner.jobs {
+    if same.card == other.card { same == other }
+  }
+
+  if job.card.needs(other.card) {
+    prove is_done(winner, other.card, job.start)
+  } else if job.card.is_blocked_by(other.card.garment) {
+    prove not is_worn(winner, other.card.garment, job.start)
+    prove not is_worn(winner, other.card.garment, job.end() - 1)
+  }
+}
