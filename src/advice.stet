@@ -2,7 +2,10 @@
 import ./cards { Card }
 import ./nights { Night }
 import ./plan { Dresser, Job, Plan }
-import ./search { can_be_finished, missing_cards, places }
+import ./rehearsal { is_win }
+import ./search {
+  a_full_board_is_finished, can_be_finished, finishes, is_missing, missing_cards, places,
+}
 
 // A garment is named by the card that puts it on. A dresser moves to the empty side.
 pub type Advice =
@@ -42,6 +45,25 @@ pub fn Advice.applied_to(self, plan: Plan) -> Plan {
 // A fault underneath comes before one in the sides, and that before one on the board. This works
 // from the other end, since a board that can win clears both of those.
 pub fn advise(plan: Plan) -> Advice {
+  // The harm: work that could have led to a win is never thrown away.
+  claim (result is :deal(_) | :ready) == any winner: Plan { finishes(winner, plan) }
+  claim (result is :take_off(_) | :deal(_) | :ready)
+    == any winner: Plan { winner.has_setup_of(plan) and is_win(winner) }
+  claim (result is :ready) == is_win(plan)
+
+  // Each step gets somewhere.
+  claim if result is :deal(job) {
+    is_missing(plan, job.card)
+      and any winner: Plan { finishes(winner, plan) and winner.jobs.has(job) }
+  }
+
+  claim if result is :take_off(card) {
+    any job in plan.jobs { job.card == card }
+  }
+
+  claim if result is :move(_) { can_be_finished(result.applied_to(plan.cleared())) }
+
+  proof a_full_board_is_finished(plan)
   if can_be_finished(plan) {
     return if missing_cards(plan).is_empty() { :ready } else { :deal(next_job(plan)) }
   }
@@ -52,13 +74,40 @@ pub fn advise(plan: Plan) -> Advice {
 }
 
 fn next_job(plan: Plan) -> Job {
-  // The sort is stable, so each second's places stay in the deck's order, and then the rows'.
-  jobs = missing_cards(plan).flat_map(card => places(plan, card)).sorted_by(job => job.start)
-  jobs.first_where(job => can_be_finished(Advice.deal(job).applied_to(plan)))
+  claim is_missing(plan, result.card)
+  claim any winner: Plan { finishes(winner, plan) and winner.jobs.has(result) }
+
+  possible_deals(plan).first_where(job => can_be_finished_with(plan, job))
     else panic("the plan can be finished")
 }
 
+// The sort is stable, so each second's places stay in the deck's order, and then the rows'.
+fn possible_deals(plan: Plan) -> List<Job> {
+  claim every job in result { is_missing(plan, job.card) }
+
+  var jobs = List<Job>()
+  for card in missing_cards(plan) { jobs.append(places(plan, card)) }
+  jobs.sorted_by(job => job.start)
+}
+
+fn can_be_finished_with(plan: Plan, job: Job) -> Bool {
+  claim if is_missing(plan, job.card) {
+    result == any winner: Plan { finishes(winner, plan) and winner.jobs.has(job) }
+  }
+
+  more = Advice.deal(job).applied_to(plan)
+  prove every winner: Plan {
+    if is_missing(plan, job.card) {
+      finishes(winner, more) == (finishes(winner, plan) and winner.jobs.has(job))
+    }
+  }
+
+  can_be_finished(more)
+}
+
 fn first_misplaced(plan: Plan) -> Card {
+  claim any job in plan.jobs { job.card == result }
+
   var so_far = plan.cleared()
   for job in plan.jobs.sorted_by(job => (job.start, Int(job.card))) {
     so_far = Advice.deal(job).applied_to(so_far)
@@ -73,6 +122,8 @@ fn dresser_to_move(setup: Plan) -> Dresser? {
 }
 
 fn change_underneath(plan: Plan) -> Advice {
+  claim result is :stop_wearing(_) | :wear(_)
+
   // The dressers are alike, so one move reaches every other choice of sides.
   winners = choices_underneath(plan.night)
     .filter(setup => can_be_finished(setup) or dresser_to_move(setup) is not none)

@@ -49,7 +49,11 @@ pub fn finished(plan: Plan) -> Plan? {
   whole
 }
 
-pub fn can_be_finished(plan: Plan) -> Bool { finished(plan) is not none }
+pub fn can_be_finished(plan: Plan) -> Bool {
+  claim result == any winner: Plan { finishes(winner, plan) }
+
+  finished(plan) is not none
+}
 
 spec fn is_option(plan: Plan, job: Job) -> Bool { plan.accepts(job) and is_possible(plan, job) }
 

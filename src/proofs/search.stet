@@ -210,3 +210,25 @@ proof fn a_winning_job_is_in_turn(winner: Plan, job: Job, other: Job) {
     prove not is_worn(winner, other.card.garment, job.end() - 1)
   }
 }
+
+pub proof fn a_full_board_is_finished(plan: Plan) {
+  spec is_full = every card: Card { not is_missing(plan, card) }
+  claim is_win(plan) == (is_full and any winner: Plan { finishes(winner, plan) })
+
+  prove if is_win(plan) { is_full and finishes(plan, plan) }
+  prove every winner: Plan {
+    if is_full and finishes(winner, plan) { is_win(plan) }
+  } by {
+    prove every job in plan.jobs { is_possible(plan, job) } by {
+      a_winning_job_is_possible(winner, plan, job)
+    }
+
+    prove every a in plan.jobs {
+      every b in plan.jobs { go_together(plan, a, b) }
+    } by {
+      two_winning_jobs_agree(winner, plan, a, b)
+    }
+
+    agreeing_jobs_win(plan, plan)
+  }
+}
