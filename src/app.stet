@@ -166,6 +166,17 @@ pub fn App.undo(edit self) {
 
 // Like a rehearsal, advice takes in a card that's held.
 pub fn App.ask(edit self) {
+  claim match old @mode {
+    :choosing | :advised(_) => @plan == old @plan
+    :holding(job) => @plan.is_after_dealing(old @plan, job)
+  }
+
+  claim (@playback is none) == ((old @playback) is none) and @stars == old @stars
+  claim @mode is :advised(given) and every night: Night {
+    @helped.has(night)
+      == ((old @helped).has(night) or (night == @plan.night and given is not :ready))
+  }
+
   @put_down()
   advice = advise(@plan)
   if advice is not :ready { @helped.add(@plan.night) }
@@ -174,6 +185,8 @@ pub fn App.ask(edit self) {
 }
 
 pub fn App.take_advice(edit self) {
+  claim if (old @mode) is :advised(given) { @plan == given.applied_to(old @plan) }
+
   :advised(advice) = @mode else return
   @mode = :choosing
   @revise((edit plan) => plan = advice.applied_to(plan))

@@ -29,6 +29,12 @@ pub fn show(edit app: App) {
   // Only a rehearsal gives a star.
   claim if app.stars != (old app).stars { App.rehearse called }
 
+  // Only asking costs a night its full star, and no key wins it back.
+  claim if app.helped != (old app).helped { App.ask called }
+  claim every night: Night {
+    if (old app).helped.has(night) { app.helped.has(night) }
+  }
+
   var is_too_small = false
   ui.with_size((columns, rows) => {
     is_too_small = columns < min_columns or rows < min_rows
