@@ -4,7 +4,8 @@ import ./nights { Night }
 import ./plan { Dresser, Job, Plan }
 import ./rehearsal { is_win }
 import ./search {
-  a_full_board_is_finished, can_be_finished, finishes, is_missing, missing_cards, places,
+  a_full_board_is_finished, can_be_finished, either_hand_will_do, finishes, is_missing,
+  missing_cards, places, plays,
 }
 
 // A garment is named by the card that puts it on. A dresser moves to the empty side.
@@ -26,6 +27,8 @@ pub fn Advice.card(self) -> Card? {
 
 // The plan after taking this advice, which has to be for that plan.
 pub fn Advice.applied_to(self, plan: Plan) -> Plan {
+  claim if self is :deal(job) { result.is_after_dealing(plan, job) }
+
   var changed = copy plan
   {
     match self {
@@ -45,6 +48,9 @@ pub fn Advice.applied_to(self, plan: Plan) -> Plan {
 // A fault underneath comes before one in the sides, and that before one on the board. This works
 // from the other end, since a board that can win clears both of those.
 pub fn advise(plan: Plan) -> Advice {
+  claim terminates
+  claim never panics except [change_underneath, "deep recursion"]
+
   // The harm: work that could have led to a win is never thrown away.
   claim (result is :deal(_) | :ready) == any winner: Plan { finishes(winner, plan) }
   claim (result is :take_off(_) | :deal(_) | :ready)
@@ -74,44 +80,98 @@ pub fn advise(plan: Plan) -> Advice {
 }
 
 fn next_job(plan: Plan) -> Job {
+  proved require any winner: Plan { finishes(winner, plan) }
+  proved require any card: Card { is_missing(plan, card) }
+
+  claim never panics except ["deep recursion"]
   claim is_missing(plan, result.card)
   claim any winner: Plan { finishes(winner, plan) and winner.jobs.has(result) }
 
-  possible_deals(plan).first_where(job => can_be_finished_with(plan, job))
-    else panic("the plan can be finished")
+  prove every winner: Plan {
+    every job: Job {
+      if finishes(winner, plan) and plays(winner, plan, job) {
+        any other: Plan { finishes(other, plan) and other.jobs.has(job) }
+      }
+    }
+  } by {
+    either_hand_will_do(winner, plan, job)
+  }
+
+  jobs = possible_deals(plan)
+  prove any job in jobs {
+    any winner: Plan { finishes(winner, plan) and winner.jobs.has(job) }
+  }
+
+  jobs.first_where(job => can_be_finished_with(plan, job)) else panic("the plan can be finished")
 }
 
 // The sort is stable, so each second's places stay in the deck's order, and then the rows'.
 fn possible_deals(plan: Plan) -> List<Job> {
-  claim every job in result { is_missing(plan, job.card) }
+  claim every job in result { is_missing(plan, job.card) and plan.accepts(job) }
+  claim every winner: Plan {
+    every card: Card {
+      if finishes(winner, plan) and is_missing(plan, card) {
+        any job in result { plays(winner, plan, job) }
+      }
+    }
+  }
 
   var jobs = List<Job>()
-  for card in missing_cards(plan) { jobs.append(places(plan, card)) }
+  for at, card in missing_cards(plan) {
+    invariant every winner: Plan {
+      if at > 0 and finishes(winner, plan) {
+        any job in jobs { plays(winner, plan, job) }
+      }
+    }
+
+    jobs.append(places(plan, card))
+  }
+
   jobs.sorted_by(job => job.start)
 }
 
 fn can_be_finished_with(plan: Plan, job: Job) -> Bool {
-  claim if is_missing(plan, job.card) {
-    result == any winner: Plan { finishes(winner, plan) and winner.jobs.has(job) }
-  }
+  proved require is_missing(plan, job.card), plan.accepts(job)
+
+  claim never panics except ["deep recursion"]
+  claim result == any winner: Plan { finishes(winner, plan) and winner.jobs.has(job) }
 
   more = Advice.deal(job).applied_to(plan)
   prove every winner: Plan {
-    if is_missing(plan, job.card) {
-      finishes(winner, more) == (finishes(winner, plan) and winner.jobs.has(job))
-    }
+    finishes(winner, more) == (finishes(winner, plan) and winner.jobs.has(job))
   }
 
   can_be_finished(more)
 }
 
 fn first_misplaced(plan: Plan) -> Card {
+  proved require not plan.jobs.is_empty()
+  proved require every winner: Plan { not finishes(winner, plan) }
+
+  claim never panics except ["deep recursion"]
   claim any job in plan.jobs { job.card == result }
 
   var so_far = plan.cleared()
-  for job in plan.jobs.sorted_by(job => (job.start, Int(job.card))) {
+  in_order = plan.jobs.sorted_by(job => (job.start, Int(job.card)))
+  for at, job in in_order {
+    invariant so_far.has_setup_of(plan)
+      and every earlier in in_order[..at] { so_far.jobs.has(earlier) }
+    invariant at == 0 or any winner: Plan { finishes(winner, so_far) }
+
+    prove plan.jobs.has(job)
+    prove every other in in_order {
+      if other.card == job.card { other == job }
+    } by {
+      prove plan.jobs.has(other)
+    }
+
     so_far = Advice.deal(job).applied_to(so_far)
     if not can_be_finished(so_far) { return job.card }
+  }
+
+  prove so_far.builds_on(plan)
+  prove every winner: Plan {
+    if finishes(winner, so_far) { finishes(winner, plan) }
   }
 
   panic("the whole plan can't be finished")

@@ -94,6 +94,15 @@ pub spec fn Plan.is_after_dealing(self, earlier: Plan, job: Job) -> Bool {
     and (every other in earlier.jobs { other.card == job.card or @jobs.has(other) })
 }
 
+// The same sides and garments underneath, with another board.
+pub spec fn Plan.with_board(self, jobs: [Job]) -> Plan {
+  require every job in jobs {
+    @accepts(job) and jobs.count(other => other.card == job.card) == 1
+  }
+
+  Plan { ..self, jobs }
+}
+
 pub spec fn Plan.accepts(self, job: Job) -> Bool {
   @night.includes(job.card.garment)
     and not @underneath.has(job.card.garment)

@@ -18,6 +18,8 @@ pub spec fn finishes(winner: Plan, plan: Plan) -> Bool { winner.builds_on(plan) 
 
 // Returns a win that adds cards to this plan, or none, and changes nothing else.
 pub fn finished(plan: Plan) -> Plan? {
+  claim terminates
+  claim never panics except ["deep recursion"]
   claim if result is some(whole) { finishes(whole, plan) }
   claim every winner: Plan {
     if finishes(winner, plan) { result is not none }
@@ -95,12 +97,14 @@ fn all_options(plan: Plan) -> List<Options> {
 }
 
 fn with_jobs(plan: Plan, jobs: [Job]) -> Plan {
+  proved require every job in jobs { plan.accepts(job) }
   proved require every a in jobs {
     every b in jobs {
       if a.card == b.card { a == b }
     }
   }
 
+  claim never panics
   claim result.has_setup_of(plan)
   claim every job: Job { result.jobs.has(job) == jobs.has(job) }
 
@@ -203,6 +207,7 @@ fn agree(plan: Plan, a: Job, b: Job) -> Bool {
 
 // Takes one of each card's options, such that they all agree. The card with the fewest goes first.
 fn choose(plan: Plan, cards: [Options]) -> List<Job>? {
+  decreases cards.size
   claim if result is some(jobs) {
     every options in cards {
       any job in jobs { options.has(job) }

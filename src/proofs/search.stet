@@ -232,3 +232,36 @@ pub proof fn a_full_board_is_finished(plan: Plan) {
     agreeing_jobs_win(plan, plan)
   }
 }
+
+// A win stays one if a two-handed card is said to be in the left hand.
+pub proof fn either_hand_will_do(winner: Plan, plan: Plan, job: Job) {
+  require finishes(winner, plan), plays(winner, plan, job)
+
+  claim any other: Plan { finishes(other, plan) and other.jobs.has(job) }
+
+  spec jobs = winner.jobs.map(won => as_searched(plan, won))
+  prove every played in jobs { plays(winner, plan, played) }
+  winning_jobs_agree(winner, plan)
+  prove every won in winner.jobs { is_option(plan, as_searched(plan, won)) } by {
+    a_winning_job_is_possible(winner, plan, won)
+  }
+
+  prove every won in winner.jobs { jobs.has(as_searched(plan, won)) }
+  prove every card: Card {
+    if is_needed(plan, card) {
+      any played in jobs { played.card == card }
+    }
+  } by {
+    prove is_needed(winner, card)
+  }
+
+  prove every won in winner.jobs {
+    jobs.count(other => other.card == won.card)
+      == winner.jobs.count(other => other.card == won.card)
+  }
+
+  spec other = plan.with_board(jobs)
+  the_same_jobs_agree(plan, jobs, other)
+  agreeing_jobs_win(plan, other)
+  prove finishes(other, plan) and other.jobs.has(job)
+}
