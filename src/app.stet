@@ -120,6 +120,8 @@ pub fn App.pick_up(edit self, card: Card) {
 
 // Every change to the plan goes through here, so that it can be undone.
 fn App.revise(edit self, change: fn(edit Plan) fails Refusal) {
+  proved require @mode is not :advised(_)
+
   var revised = copy @plan
   change(edit revised) catch refusal {
     @refusal = refusal
