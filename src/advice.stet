@@ -98,6 +98,8 @@ fn next_job(plan: Plan) -> Job {
   }
 
   jobs = possible_deals(plan)
+
+  // Some win puts a missing card in one of these places, so one is always found.
   prove any job in jobs {
     any winner: Plan { finishes(winner, plan) and winner.jobs.has(job) }
   }
@@ -157,13 +159,6 @@ fn first_misplaced(plan: Plan) -> Card {
     invariant so_far.has_setup_of(plan)
       and every earlier in in_order[..at] { so_far.jobs.has(earlier) }
     invariant at == 0 or any winner: Plan { finishes(winner, so_far) }
-
-    prove plan.jobs.has(job)
-    prove every other in in_order {
-      if other.card == job.card { other == job }
-    } by {
-      prove plan.jobs.has(other)
-    }
 
     so_far = Advice.deal(job).applied_to(so_far)
     if not can_be_finished(so_far) { return job.card }

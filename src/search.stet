@@ -37,7 +37,6 @@ pub fn finished(plan: Plan) -> Plan? {
 
   if not plan.jobs.all(job => is_possible(plan, job)) { return none }
   jobs = try choose(plan, all_options(plan))
-  prove every job in jobs { is_option(plan, job) }
   prove every job in plan.jobs { jobs.has(job) }
   prove every card: Card {
     if is_needed(plan, card) {
@@ -109,10 +108,7 @@ fn with_jobs(plan: Plan, jobs: [Job]) -> Plan {
   claim every job: Job { result.jobs.has(job) == jobs.has(job) }
 
   var whole = plan.cleared()
-  for at, job in jobs {
-    invariant whole.has_setup_of(plan)
-    invariant every other: Job { whole.jobs.has(other) == jobs[..at].has(other) }
-
+  for job in jobs {
     whole.deal(job) catch _ { panic("the plan accepts each of its cards' places") }
   }
 

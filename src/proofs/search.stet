@@ -56,7 +56,6 @@ proof fn agreeing_jobs_win(plan: Plan, whole: Plan) {
       }
     } by {
       prove go_together(plan, a, b)
-      prove get_along(plan, a, b)
     }
   }
 }
@@ -66,16 +65,10 @@ proof fn an_agreed_job_can_run(plan: Plan, whole: Plan, job: Job, second: Int) {
 
   claim can_run(whole, job, second)
 
-  prove is_possible(plan, job)
   prove every card in Card.all {
     if job.card.needs(card) { is_done(whole, card, second) }
   } by {
     prove is_needed(plan, card)
-    prove every other in whole.jobs {
-      if other.card == card { other.end() <= job.start }
-    } by {
-      prove go_together(plan, job, other)
-    }
   }
 
   prove every outer in Garment.all {
@@ -100,8 +93,6 @@ proof fn nothing_covers_an_agreed_job(
   prove outer.bulk is none  // What can be worn underneath is in no job's way.
   prove every other in whole.jobs {
     if other.card.garment == outer { is_in_turn(job, other) }
-  } by {
-    prove go_together(plan, job, other)
   }
 
   if whole.night.includes(outer) { prove is_needed(plan, card_that_moves(outer)) }
@@ -150,13 +141,9 @@ proof fn a_winner_has_a_place(winner: Plan, plan: Plan, card: Card, options: [Jo
 
   claim any job in options { plays(winner, plan, job) }
 
-  prove is_needed(winner, card)
-  prove is_done(winner, card, cue)
-
   if winner.job_for(card) is some(won) {
     a_winning_job_is_possible(winner, plan, won)
     prove options.has(as_searched(plan, won))
-    prove plays(winner, plan, as_searched(plan, won))
   }
 }
 
@@ -183,11 +170,9 @@ proof fn two_winning_jobs_agree(winner: Plan, plan: Plan, a: Job, b: Job) {
 
   claim go_together(plan, as_searched(plan, a), as_searched(plan, b))
 
-  if a.card == b.card {
-    prove a == b
-  } else {
+  if a.card != b.card {
     a_winning_job_is_in_turn(winner, a, b)
-    a_winning_job_is_in_turn(winner, b, a)
+    a_winning_job_is_in_turn(winner, b, a)  // Either job may be the one that has to wait.
     prove is_calm(winner, max(a.start, b.start))
     prove a.end() <= b.start or b.end() <= a.start or get_along(winner, a, b)
   }
@@ -215,7 +200,6 @@ pub proof fn a_full_board_is_finished(plan: Plan) {
   spec is_full = every card: Card { not is_missing(plan, card) }
   claim is_win(plan) == (is_full and any winner: Plan { finishes(winner, plan) })
 
-  prove if is_win(plan) { is_full and finishes(plan, plan) }
   prove every winner: Plan {
     if is_full and finishes(winner, plan) { is_win(plan) }
   } by {
@@ -247,18 +231,6 @@ pub proof fn either_hand_will_do(winner: Plan, plan: Plan, job: Job) {
   }
 
   prove every won in winner.jobs { jobs.has(as_searched(plan, won)) }
-  prove every card: Card {
-    if is_needed(plan, card) {
-      any played in jobs { played.card == card }
-    }
-  } by {
-    prove is_needed(winner, card)
-  }
-
-  prove every won in winner.jobs {
-    jobs.count(other => other.card == won.card)
-      == winner.jobs.count(other => other.card == won.card)
-  }
 
   spec other = plan.with_board(jobs)
   the_same_jobs_agree(plan, jobs, other)

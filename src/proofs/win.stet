@@ -31,6 +31,4 @@ proof fn a_win_moves(plan: Plan, garment: Garment) {
   require is_win(plan), plan.night.includes(garment), garment != :breeches
 
   claim is_worn(plan, garment, cue) == (garment.role == :bride)
-
-  if not plan.underneath.has(garment) { prove is_done(plan, card_that_moves(garment), cue) }
 }
