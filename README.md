@@ -38,7 +38,8 @@ Undo and Tab don't erase that, and a ★ that's already won stays.
 
 ## What's proved
 These hold for every plan, given the tables of cards, garments and nights. They're about what a
-rehearsal finds, and stop before that's put into words or drawn.
+rehearsal finds and what the wardrobe mistress advises, and stop before that's put into words or
+drawn.
 
 **The plan**
 - No card is on the board twice, and each is one of that night's. No two dressers share a place.
@@ -63,6 +64,8 @@ rehearsal finds, and stop before that's put into words or drawn.
   and the actor wears all of the bride's garments, and none of the soldier's but perhaps the breeches.
 - A rehearsal stars its night if it's a win, and changes no other star. Stars only change when you
   rehearse.
+- A night's star never changes once it's won. It's hollow exactly when she had by then given advice
+  other than "ready" for that night.
 - No plan wins the dress rehearsal without the corset underneath, or opening night without both the
   corset and the gloves.
 
@@ -83,6 +86,19 @@ rehearsal finds, and stop before that's put into words or drawn.
 - The search for the conflict and the chain ends, and can only crash by running out of stack or
   memory.
 
+**Advice**
+- She says "ready" exactly when the plan wins, and deals a card exactly when it can be finished but
+  doesn't win yet. So she never takes off a card, moves a dresser or changes what's underneath when
+  the plan can be finished.
+- She takes a card off exactly when the plan can't be finished, but another board wins with the same
+  sides and garments underneath. The card is one that's on the board.
+- A card that she deals is undealt and isn't "breeches off", and the plan can still be finished with
+  it in that place. After a move that she advises, some board wins.
+- Asking starts no rehearsal and, beyond putting down a card that's held, changes no plan.
+- Advice that's waiting to be taken is always for the plan as it is now.
+- Working out her advice ends. Unless she's choosing a garment for underneath, it can only crash by
+  running out of stack or memory.
+
 ## What's only tested
 - A job waits for no other fastener (`Card.needs`) or garment (`Card.is_blocked_by`) than those
   above. The proofs about conflicts and reasons take both as given.
@@ -91,6 +107,12 @@ rehearsal finds, and stop before that's put into words or drawn.
   of a solution and for random plans.
 - Which conflict is named, of several in one second.
 - Each night can be won. The tests play a solution to each from the keyboard.
+- From any plan, taking her advice again and again ends in a win. The tests follow it from random
+  plans.
+- Which garment, dresser, card or place she names, and that what's underneath comes before the sides.
+  A plain model agrees on every choice of sides and garments underneath, and on random boards.
+- She answers within half a second. A script times each answer on the way through opening night.
+- Enter takes her advice as one change, and the game's other keys put it away.
 - Undo, and that each night keeps its plan when you press Tab.
 - Space does start a rehearsal, and does nothing else to the plan first.
 - The screens, the other keys and the wording of the reports, including which flaws are named at the
@@ -102,7 +124,7 @@ rehearsal finds, and stop before that's put into words or drawn.
 |-|-|
 | wardrobe, cards, nights | The puzzles, as tables |
 | plan, conflicts, rehearsal, chain | The rules |
-| proofs/ | Lemmas about rehearsals, the chain and what has to be worn underneath |
+| proofs/ | Lemmas about rehearsals, the chain, what has to be worn underneath, and the search |
 | search, advice | Whether a plan can be finished, and the next step toward a win |
 | app, playback | The state of the game |
 | words, report | Names and sentences |
