@@ -1,7 +1,13 @@
 # Notes
 
 ## Open questions
-None.
+1. What should the wardrobe mistress say when the pins themselves rule out a win? That happens when
+   the pinned cards alone can't be finished, or when a garment that has to be worn underneath has its
+   card pinned. The ticket on pins has no advice that gets past those, and rules 9 and 13 both have
+   to hold. For now she tells me to unpin a card, and Enter only unpins it.
+2. If the pinned cards alone can't be finished, should she take off the unpinned ones first? Read to
+   the letter, the ticket would have her name every one of them, however well it's placed. For now
+   she asks for the unpinning first, so that I keep them.
 
 ## Rules that must always hold
 1. A garment never comes off while another covers it.
@@ -14,10 +20,12 @@ None.
 8. What I wear underneath matters. The dress rehearsal can't be won without the corset there, nor
    opening night without the corset and the gloves. None of it shows as the soldier leaves.
 9. From any plan, taking the wardrobe mistress's advice again and again ends in a plan that wins.
-10. She never tells me to take off a card, move a dresser or change what's underneath when my plan
-    can be finished, which is when dealing more cards, or none, makes it a win.
+10. She never tells me to take off or unpin a card, move a dresser or change what's underneath when
+    my plan can be finished, which is when dealing more cards, or none, makes it a win.
 11. Asking her starts no rehearsal and, beyond putting down a held card, changes no plan.
 12. I never see or take advice that was meant for another plan.
+13. A card never moves on the board, or leaves it, while it's pinned.
+14. Pins make no difference to what a rehearsal finds.
 
 ## Other rules
 The game's help page has the rules of the puzzle. These are the finer points.
@@ -41,16 +49,25 @@ The game's help page has the rules of the puzzle. These are the finer points.
 - A dresser who moves to a side that's taken swaps with whoever is there.
 - Rehearsing puts down a card that's held. Afterward, a conflict's card is selected.
 - A rehearsal plays at twice real speed, and stops at the entrance.
-- Every night is open from the start, and keeps its own plan and undo. A star stays once it's won.
+- Every night is open from the start, and keeps its own plan, pins and undo. A star stays once it's
+  won.
+- Pinning a card that's held is two changes: putting it down, and then pinning it.
+- A pinned card's key selects it, and lets go of any card that's held, as another card's key does.
+- If any of a garment's cards is pinned, `w` says so, even if the garment wouldn't fit underneath.
 - While the terminal is too small, the game waits: a rehearsal pauses, and the keys can only quit.
 - `q` asks first only if some night has cards on its board.
 - The wardrobe mistress names a garment to stop wearing that no win has underneath, or else one to
   wear that every win has there. Of several, she takes the first in the deck.
 - She sends to the empty side the first of Ada, Ben and Cleo whose move lets some board win.
-- To find the card to take off, she goes through the cards by starting second and then in the deck's
-  order, and names the first for which a plan of just it and those before it can't be finished.
+- Pins don't affect which garment or dresser she chooses. If the garment to wear has its card pinned,
+  she tells me to unpin that card.
+- To find the card to take off, she goes through the unpinned cards by starting second and then in
+  the deck's order, and names the first for which a plan of it, those before it and all the pinned
+  cards can't be finished.
+- To find the card to unpin, she goes through the pinned cards in the same order, and names the first
+  for which a plan of just it and those before it can't be finished.
 - Of the deals that leave a plan that can be finished, she chooses the earliest second, then the
-  first card in the deck, then the topmost row. She never deals "breeches off".
+  first card in the deck, then the topmost row. She never deals "breeches off", and never pins.
 - Taking advice selects its card, which for a garment is the card that puts it on. The next card
   from the deck appears after one that she dealt, as it does after one of mine.
 - A card's key puts advice away even if that card isn't in tonight's deck. A key that the game never
