@@ -1,5 +1,5 @@
-// What the player decides: the cards on the board, where the dressers stand, and what's worn
-// underneath. A plan may be full of conflicts, since only a rehearsal looks for those.
+// What the player decides: the cards on the board and their pins, where the dressers stand, and
+// what's worn underneath. A plan may be full of conflicts, since only a rehearsal looks for those.
 import ./cards { Card, Side }
 import ./nights { Night }
 import ./wardrobe { Garment }
@@ -38,6 +38,7 @@ pub type Plan {
   pub readonly jobs: List<Job> = [],
   pub readonly underneath: List<Garment> = [],
   stations: [Side; 3] = [:front, :left, :back],
+  pins: List<Card> = [],
 }
   // No card is on the board twice.
   claim every job in @jobs { @jobs.count(other => other.card == job.card) == 1 }
@@ -54,8 +55,19 @@ pub type Plan {
   claim @stations[0] != @stations[1]
     and @stations[0] != @stations[2]
     and @stations[1] != @stations[2]
+  // Only a card that's on the board is pinned.
+  claim every card in @pins {
+    any job in @jobs { job.card == card }
+  }
 
-pub type Refusal = not_tonight | already_worn | off_the_board | would_show | too_bulky
+pub type Refusal =
+  | not_tonight
+  | already_worn
+  | off_the_board
+  | would_show
+  | too_bulky
+  | pinned(Card)
+  | nothing_to_pin
 
 pub fn Plan.new(night: Night) -> Plan { Plan { night } }
 
@@ -65,6 +77,8 @@ pub fn Plan.station(self, dresser: Dresser) -> Side { @stations[Int(dresser)] }
 pub fn Plan.working_side(self, job: Job) -> Side { job.card.side else @station(job.dresser) }
 
 pub fn Plan.job_for(self, card: Card) -> Job? { @jobs.first_where(job => job.card == card) }
+
+pub fn Plan.is_pinned(self, card: Card) -> Bool { @pins.has(card) }
 
 pub fn Plan.bulk(self) -> Int { @underneath.sum(garment => garment.bulk else 0) }
 
@@ -76,7 +90,7 @@ pub fn Plan.total_time(self) -> Size {
   @jobs.map(job => job.end()).max() else 0
 }
 
-// The two plans differ only in their boards.
+// The two plans differ only in their boards and pins.
 pub spec fn Plan.has_setup_of(self, other: Plan) -> Bool {
   @night == other.night and @underneath == other.underneath and @stations == other.stations
 }
@@ -94,13 +108,13 @@ pub spec fn Plan.is_after_dealing(self, earlier: Plan, job: Job) -> Bool {
     and (every other in earlier.jobs { other.card == job.card or @jobs.has(other) })
 }
 
-// The same sides and garments underneath, with another board.
+// The same sides and garments underneath, with another board and no pins.
 pub spec fn Plan.with_board(self, jobs: [Job]) -> Plan {
   require every job in jobs {
     @accepts(job) and jobs.count(other => other.card == job.card) == 1
   }
 
-  Plan { ..self, jobs }
+  Plan { ..self, jobs, pins: [] }
 }
 
 pub spec fn Plan.accepts(self, job: Job) -> Bool {
@@ -111,7 +125,7 @@ pub spec fn Plan.accepts(self, job: Job) -> Bool {
 
 // Puts a card on the board, or moves it if it's there already.
 pub fn Plan.deal(edit self, job: Job) {
-  claim succeeds == @accepts(job)
+  claim succeeds == (@accepts(job) and not @is_pinned(job.card))
   claim if succeeds { @is_after_dealing(old self, job) } else { self == old self }
 
   if not @night.includes(job.card.garment) { fail Refusal.not_tonight }
@@ -123,10 +137,18 @@ pub fn Plan.deal(edit self, job: Job) {
   @jobs.sort_by(dealt => Int(dealt.card))
 }
 
-pub fn Plan.take_back(edit self, card: Card) { @jobs.retain(job => job.card != card) }
+pub fn Plan.take_back(edit self, card: Card) {
+  if @is_pinned(card) { fail Refusal.pinned(card) }
+  @jobs.retain(job => job.card != card)
+}
+
+pub fn Plan.toggle_pin(edit self, card: Card) {
+  if @job_for(card) is none { fail Refusal.nothing_to_pin }
+  if @is_pinned(card) { @pins.retain(pinned => pinned != card) } else { @pins.push(card) }
+}
 
 // The same sides and garments underneath, with nothing on the board.
-pub fn Plan.cleared(self) -> Plan { Plan { ..self, jobs: [] } }
+pub fn Plan.cleared(self) -> Plan { Plan { ..self, jobs: [], pins: [] } }
 
 pub fn Plan.empty_side(self) -> Side {
   Side.all.first_where(side => not @stations.has(side)) else panic("there's a side to spare")
@@ -150,6 +172,7 @@ pub fn Plan.toggle_underneath(edit self, garment: Garment) {
   claim succeeds
     == (was.underneath.has(garment)
       or (@night.includes(garment)
+        and (every card in was.pins { card.garment != garment })
         and garment.bulk is some(more)
         and was.bulk() + more <= @night.room))
   claim if fails { self == was }
@@ -167,6 +190,7 @@ pub fn Plan.toggle_underneath(edit self, garment: Garment) {
 
   if @underneath.has(garment) { return @underneath.retain(worn => worn != garment) }
   if not @night.includes(garment) { fail Refusal.not_tonight }
+  if @pins.first_where(card => card.garment == garment) is some(card) { fail Refusal.pinned(card) }
   bulk = garment.bulk else fail Refusal.would_show
   if @bulk() + bulk > @night.room { fail Refusal.too_bulky }
 

@@ -1,4 +1,4 @@
-import ./samples { Change, attempt, job, plan_of }
+import ./samples { Change, attempt, job, plan_of, with_pins }
 
 test "dealing a card again moves it, and leaves the others alone" {
   var plan = plan_of([job(:gown_on, :ada, 0), job(:coat_off, :cleo, 3), job(:gown_on, :ben, 4)])
@@ -52,4 +52,27 @@ test "no changes put a stray card on the board" (night: Night, changes: List<Cha
     expect night.cards().has(dealt.card) and not plan.underneath.has(dealt.card.garment)
     expect dealt.end() <= board_seconds
   }
+}
+
+test "only a card that's on the board can be pinned, and pinning it again unpins it" {
+  dealt = plan_of([job(:gown_on, :ada, 4), job(:veil_on, :ada, 6)])
+  var plan = copy dealt
+  expect plan.toggle_pin(:zip_gown) fails :nothing_to_pin
+  plan.toggle_pin(:gown_on)
+  expect Card.all.filter(card => plan.is_pinned(card)) == [:gown_on] and plan.jobs == dealt.jobs
+  plan.toggle_pin(:gown_on)
+  expect plan == dealt
+}
+
+test "a pinned card can't be moved, taken back or worn underneath, but its dresser can move" {
+  pinned = with_pins(plan_of([job(:pearls_on, :cleo, 6)]), [:pearls_on])
+  var plan = copy pinned
+  expect plan.deal(job(:pearls_on, :ada, 0)) fails :pinned(:pearls_on)
+  expect plan.take_back(:pearls_on) fails :pinned(:pearls_on)
+  expect plan.toggle_underneath(:pearls) fails :pinned(:pearls_on)
+  expect plan == pinned
+
+  plan.toggle_underneath(:corset)
+  plan.move_dresser(:cleo)
+  expect plan.jobs == pinned.jobs and plan.is_pinned(:pearls_on)
 }

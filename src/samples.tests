@@ -16,13 +16,23 @@ pub fn plan_of(jobs: [Job], night: Night = :opening) -> Plan {
   plan
 }
 
+// Pins those of the cards that are on the board.
+pub fn with_pins(plan: Plan, cards: [Card]) -> Plan {
+  var pinned = copy plan
+  for dealt in plan.jobs {
+    if cards.has(dealt.card) and not plan.is_pinned(dealt.card) { pinned.toggle_pin(dealt.card) }
+  }
+
+  pinned
+}
+
 pub type Change = deal(Job) | take_back(Card) | move(Dresser) | toggle(Garment)
 
 // Makes a change to a plan, unless the plan refuses it.
 pub fn attempt(edit plan: Plan, change: Change) {
   match change {
     :deal(dealt) => plan.deal(dealt) catch _ {}
-    :take_back(card) => plan.take_back(card)
+    :take_back(card) => plan.take_back(card) catch _ {}
     :move(dresser) => plan.move_dresser(dresser)
     :toggle(garment) => plan.toggle_underneath(garment) catch _ {}
   }

@@ -61,12 +61,14 @@ pub fn card_details(card: Card, night: Night) -> Text {
   text
 }
 
-pub table refusal(reason: Refusal) -> Str {
-  :not_tonight   => "That isn't in tonight's costume."
-  :already_worn  => "That's already worn underneath, so it needs no card."
-  :off_the_board => "That runs off the end of the board."
-  :would_show    => "That can't be hidden under the uniform."
-  :too_bulky     => "There's no room for that under the uniform."
+pub table refusal(reason: Refusal) -> Text {
+  :not_tonight    => "That isn't in tonight's costume."
+  :already_worn   => "That's already worn underneath, so it needs no card."
+  :off_the_board  => "That runs off the end of the board."
+  :would_show     => "That can't be hidden under the uniform."
+  :too_bulky      => "There's no room for that under the uniform."
+  :pinned(card)   => "\"{title(card)}\" is pinned. To unpin it, press . while it's selected."
+  :nothing_to_pin => "That card isn't on the board, so it can't be pinned."
 }
 
 test "every card has a key of its own" {
