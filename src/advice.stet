@@ -13,13 +13,14 @@ pub type Advice =
   | stop_wearing(Card)
   | wear(Card)
   | move(Dresser)
+  | unpin(Card)
   | take_off(Card)
   | deal(Job)
   | ready
 
 pub fn Advice.card(self) -> Card? {
   match self {
-    :stop_wearing(card) | :wear(card) | :take_off(card) => card
+    :stop_wearing(card) | :wear(card) | :unpin(card) | :take_off(card) => card
     :deal(job) => job.card
     :move(_) | :ready => none
   }
@@ -34,6 +35,7 @@ pub fn Advice.applied_to(self, plan: Plan) -> Plan {
     match self {
       :stop_wearing(card) | :wear(card) => changed.toggle_underneath(card.garment)
       :move(dresser) => changed.send_to_empty_side(dresser)
+      :unpin(card) => changed.toggle_pin(card)
       :take_off(card) => changed.take_back(card)
       :deal(job) => changed.deal(job)
       :ready => {}
@@ -45,8 +47,8 @@ pub fn Advice.applied_to(self, plan: Plan) -> Plan {
   changed
 }
 
-// A fault underneath comes before one in the sides, and that before one on the board. This works
-// from the other end, since a board that can win clears both of those.
+// A fault underneath comes first, then one in the sides, in the pins, and in the rest of the board.
+// This works from the other end, since a board that can win clears all that come before it.
 pub fn advise(plan: Plan) -> Advice {
   claim terminates
   claim never panics except [change_underneath, "deep recursion"]
@@ -74,8 +76,14 @@ pub fn advise(plan: Plan) -> Advice {
     return if missing_cards(plan).is_empty() { :ready } else { :deal(next_job(plan)) }
   }
 
+  pinned = plan.pinned_part()
+  if can_be_finished(pinned) { return :take_off(first_misplaced(plan, pinned)) }
+
   setup = plan.cleared()
-  if can_be_finished(setup) { return :take_off(first_misplaced(plan)) }
+  if not pinned.jobs.is_empty() and can_be_finished(setup) {
+    return :unpin(first_misplaced(pinned, setup))
+  }
+
   if dresser_to_move(setup) is some(dresser) { :move(dresser) } else { change_underneath(plan) }
 }
 
@@ -146,15 +154,17 @@ fn can_be_finished_with(plan: Plan, job: Job) -> Bool {
   can_be_finished(more)
 }
 
-fn first_misplaced(plan: Plan) -> Card {
+// Adds the plan's other cards to `kept`, which is a part of it, until that can't be finished.
+fn first_misplaced(plan: Plan, kept: Plan) -> Card {
   proved require not plan.jobs.is_empty()
   proved require every winner: Plan { not finishes(winner, plan) }
 
   claim never panics except ["deep recursion"]
   claim any job in plan.jobs { job.card == result }
 
-  var so_far = plan.cleared()
-  in_order = plan.jobs.sorted_by(job => (job.start, Int(job.card)))
+  var so_far = copy kept
+  others = plan.jobs.filter(job => not kept.jobs.has(job))
+  in_order = others.sorted_by(job => (job.start, Int(job.card)))
   for at, job in in_order {
     invariant so_far.has_setup_of(plan)
       and every earlier in in_order[..at] { so_far.jobs.has(earlier) }
@@ -177,7 +187,7 @@ fn dresser_to_move(setup: Plan) -> Dresser? {
 }
 
 fn change_underneath(plan: Plan) -> Advice {
-  claim result is :stop_wearing(_) | :wear(_)
+  claim result is :stop_wearing(_) | :wear(_) | :unpin(_)
 
   // The dressers are alike, so one move reaches every other choice of sides.
   winners = choices_underneath(plan.night)
@@ -189,7 +199,9 @@ fn change_underneath(plan: Plan) -> Advice {
   }
 
   for card in deck.filter(card => not plan.underneath.has(card.garment)) {
-    if winners.all(winner => winner.underneath.has(card.garment)) { return :wear(card) }
+    if winners.all(winner => winner.underneath.has(card.garment)) {
+      return if plan.is_pinned(card) { :unpin(card) } else { :wear(card) }
+    }
   }
 
   panic("each night is won with just one choice of what's underneath")

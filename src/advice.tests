@@ -1,6 +1,6 @@
 import ./cards { Side }
 import ./plan { Hand, board_seconds }
-import ./samples { Change, attempt, job, plan_of, solution, wins }
+import ./samples { Change, around_the_gown, attempt, job, plan_of, solution, wins, with_pins }
 import ./wardrobe { Garment }
 
 // Takes her advice until she says that the plan is ready, and returns all that she said before.
@@ -9,7 +9,9 @@ fn advice_in_turn(start: Plan) -> List<Advice> {
   loop {
     advice = advise(plan)
     if advice is :ready { break }
+    pinned = plan.jobs.filter(dealt => plan.is_pinned(dealt.card))
     plan = advice.applied_to(plan)
+    expect pinned.all(dealt => plan.jobs.has(dealt))
     expect not taken.has(advice)
     taken.push(advice)
   }
@@ -48,16 +50,7 @@ test "she mends what's underneath, and then the sides" {
 }
 
 test "she builds around a gown whose conflict the missing cards cure" {
-  expect advice_in_turn(plan_of([job(:gown_on, :ada, 4)], :tech)) == deals([
-    job(:unstrap_helmet, :ada, 0),
-    job(:helmet_off, :ben, 1),
-    job(:unbuckle_belt, :ada, 1),
-    job(:belt_off, :ben, 2),
-    job(:unbutton_coat, :ada, 2),
-    job(:coat_off, :cleo, 3),
-    job(:zip_gown, :ben, 6),
-    job(:veil_on, :ada, 6),
-  ])
+  expect advice_in_turn(plan_of([job(:gown_on, :ada, 4)], :tech)) == deals(around_the_gown())
 }
 
 test "a gown that's too early or too late comes off" {
@@ -77,6 +70,42 @@ test "cards come off by second and then by the deck, however they were dealt" {
     == [:take_off(:unbuckle_belt), :take_off(:veil_on), :deal(job(:helmet_off, :ben, 1))]
 }
 
+test "she takes off the strap, and not the gown, once the gown is pinned" {
+  plan = plan_of([job(:unstrap_helmet, :ada, 3), job(:gown_on, :ada, 4)], :tech)
+  expect advise(plan) == :take_off(:gown_on)
+  taken = advice_in_turn(with_pins(plan, [:gown_on]))
+  expect taken[0] == :take_off(:unstrap_helmet) and taken[1..] == deals(around_the_gown())
+}
+
+test "each unpinned card is judged with those before it and all that are pinned" {
+  plan = plan_of(
+    [
+      job(:unstrap_helmet, :ada, 0),
+      job(:unbuckle_belt, :ada, 0),
+      job(:unbutton_coat, :ada, 3),
+      job(:gown_on, :ada, 4),
+    ],
+    :tech,
+  )
+  expect advice_in_turn(plan)[..2] == [:take_off(:unbuckle_belt), :take_off(:gown_on)]
+  expect advice_in_turn(with_pins(plan, [:gown_on]))[..2]
+    == [:take_off(:unbuckle_belt), :take_off(:unbutton_coat)]
+  expect advice_in_turn(with_pins(plan, [:gown_on, :unbuckle_belt]))[..3]
+    == [:take_off(:unstrap_helmet), :take_off(:unbutton_coat), :deal(job(:unstrap_helmet, :ada, 1))]
+}
+
+test "of two pins that can't both stay, she has the later unpinned, and spares a good card" {
+  jobs = [job(:unbuckle_belt, :ada, 0), job(:unstrap_helmet, :ada, 3), job(:gown_on, :ada, 4)]
+  taken = advice_in_turn(with_pins(plan_of(jobs, :tech), [:unstrap_helmet, :gown_on]))
+  expect taken.filter(advice => advice is not :deal(_)) == [:unpin(:gown_on), :take_off(:gown_on)]
+}
+
+test "she has a card unpinned before its garment goes underneath" {
+  plan = with_pins(plan_of([job(:corset_on, :cleo, 0), job(:gloves_on, :ada, 2)]), Card.all)
+  expect advice_in_turn(plan)[..5]
+    == [:unpin(:corset_on), :wear(:corset_on), :unpin(:gloves_on), :wear(:gloves_on), :move(:ben)]
+}
+
 test "a plan that wins is ready" { expect advise(solution(each(Night.all))) == :ready }
 
 expect Night.all.map(night => choices_underneath(night).size) == [1, 3, 10]
@@ -85,11 +114,14 @@ test "her advice leads to a win from a random plan" (
   night: Night,
   is_solved: Bool,
   changes: List<Change>,
+  pins: List<Card>,
 ) {
   var plan = if is_solved { solution(night) } else { Plan(night) }
   for change in changes { attempt(edit plan, change) }
-  expect not advice_in_turn(plan)
-    .any(advice => advice is :deal(dealt) and dealt.card == :breeches_off)
+  for start in [plan, with_pins(plan, pins), with_pins(plan, Card.all)] {
+    expect not advice_in_turn(start)
+      .any(advice => advice is :deal(dealt) and dealt.card == :breeches_off)
+  }
 }
 
 // A plain model of her advice. It's told which setups win, and tries every place on the board.
@@ -115,7 +147,9 @@ fn model_for_setup(plan: Plan) -> Advice? {
   }
 
   for card in Card.all {
-    if wanted.has(card.garment) and not plan.underneath.has(card.garment) { return :wear(card) }
+    if wanted.has(card.garment) and not plan.underneath.has(card.garment) {
+      return if plan.is_pinned(card) { :unpin(card) } else { :wear(card) }
+    }
   }
 
   if are_winning_sides(plan.night, sides_of(plan)) { return none }
@@ -130,12 +164,19 @@ fn model_for_setup(plan: Plan) -> Advice? {
 
 fn model_for_board(plan: Plan) -> Advice {
   var so_far = copy plan
-  for card in Card.all { so_far.take_back(card) }
-  for start in 0..board_seconds {
-    for card in Card.all {
-      if plan.job_for(card) is some(dealt) and dealt.start == start {
-        so_far.deal(dealt)
-        if not can_be_finished(so_far) { return :take_off(card) }
+  for card in Card.all {
+    if so_far.is_pinned(card) { so_far.toggle_pin(card) }
+    so_far.take_back(card)
+  }
+
+  for is_pinned in [true, false] {
+    for start in 0..board_seconds {
+      for card in Card.all.filter(card => plan.is_pinned(card) == is_pinned) {
+        if plan.job_for(card) is some(dealt) and dealt.start == start {
+          so_far.deal(dealt)
+          if can_be_finished(so_far) { continue }
+          return if is_pinned { :unpin(card) } else { :take_off(card) }
+        }
       }
     }
   }
@@ -182,6 +223,7 @@ test "she agrees with the model on a random board" (
   sides: u8,
   kept: List<Card>,
   changes: [Job; 2],
+  pins: List<Card>,
 ) {
   solved = solution(night)
   choices = arrangements(solved.cleared()).filter(setup => model_for_setup(setup) is none)
@@ -191,5 +233,8 @@ test "she agrees with the model on a random board" (
   for dealt in changes {
     attempt(edit plan, :deal(dealt))
     expect advise(plan) == model(plan)
+    for pinned in [with_pins(plan, pins), with_pins(plan, pins + [dealt.card])] {
+      expect advise(pinned) == model(pinned)
+    }
   }
 }

@@ -150,6 +150,11 @@ pub fn Plan.toggle_pin(edit self, card: Card) {
 // The same sides and garments underneath, with nothing on the board.
 pub fn Plan.cleared(self) -> Plan { Plan { ..self, jobs: [], pins: [] } }
 
+// The same plan, with only its pinned cards on the board.
+pub fn Plan.pinned_part(self) -> Plan {
+  Plan { ..self, jobs: @jobs.filter(job => @is_pinned(job.card)) }
+}
+
 pub fn Plan.empty_side(self) -> Side {
   Side.all.first_where(side => not @stations.has(side)) else panic("there's a side to spare")
 }

@@ -111,9 +111,16 @@ pub fn advice(plan: Plan, given: Advice) -> Text {
       "Move {dresser.title} to the {plan.empty_side()}.",
       "No board wins with the dressers on these sides, but one does with {dresser.title} there.",
     )
+    :unpin(card) => ("Unpin {quoted(card)}.", no_way_round("it and any pinned cards before it"))
     :take_off(card) => (
       "Take {quoted(card)} off the board. It's marked {take_off_mark}.",
-      "While it and any cards before it stay where they are, no way of dealing the rest makes a bride in {cue} seconds without a conflict.",
+      no_way_round(
+        if plan.pinned_part().jobs.is_empty() {
+          "it and any cards before it"
+        } else {
+          "it, any cards before it and the pinned cards"
+        }
+      ),
     )
     :deal(job) => (
       "Deal {quoted(job.card)} to {place(job)}.",
@@ -123,6 +130,10 @@ pub fn advice(plan: Plan, given: Advice) -> Text {
   }
 
   "Wardrobe mistress: {step}\n{why}"
+}
+
+fn no_way_round(cards: Str) -> Text {
+  "While {cards} stay where they are, no way of dealing the rest makes a bride in {cue} seconds without a conflict."
 }
 
 fn place(job: Job) -> Text {

@@ -40,6 +40,20 @@ pub fn attempt(edit plan: Plan, change: Change) {
 
 pub fn wins(plan: Plan) -> Bool { Rehearsal(plan).verdict() is :on_cue }
 
+// What she deals in the tech run, in turn, when Ada has the gown from the fifth second.
+pub fn around_the_gown() -> List<Job> {
+  [
+    job(:unstrap_helmet, :ada, 0),
+    job(:helmet_off, :ben, 1),
+    job(:unbuckle_belt, :ada, 1),
+    job(:belt_off, :ben, 2),
+    job(:unbutton_coat, :ada, 2),
+    job(:coat_off, :cleo, 3),
+    job(:zip_gown, :ben, 6),
+    job(:veil_on, :ada, 6),
+  ]
+}
+
 // A winning plan for each night.
 pub fn solution(night: Night) -> Plan {
   var plan = Plan(night)
