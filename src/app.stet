@@ -39,7 +39,7 @@ pub type App {
 }
   claim every night, shelved in @shelf { shelved.plan.night == night }
   // A card that's held can always be put down.
-  claim if @mode is :holding(job) { @plan.accepts(job) }
+  claim if @mode is :holding(job) { @plan.accepts(job) and not @plan.is_pinned(job.card) }
   // Advice is never left over from another plan.
   claim if @mode is :advised(advice) { advice == advise(@plan) }
 
@@ -106,11 +106,10 @@ pub fn App.pick_up(edit self, card: Card) {
   require @plan.night.includes(card.garment)
 
   @select(card)
-  if @plan.underneath.has(card.garment) {
-    @mode = :choosing
-    @refusal = :already_worn
-    return
-  }
+  @mode = :choosing
+  if @plan.underneath.has(card.garment) { @refusal = :already_worn }
+  if @plan.is_pinned(card) { @refusal = :pinned(card) }
+  if @refusal is not none { return }
 
   @mode = :holding(@plan.job_for(card) else match @last_dealt {
     some(last) => nearest_place(card, lane(last.dresser, last.hand), last.end())
@@ -154,6 +153,13 @@ pub fn App.toggle_underneath(edit self) {
   garment = @selected.garment
   @mode = :choosing
   @revise((edit plan) => plan.toggle_underneath(garment))
+}
+
+pub fn App.toggle_pin(edit self) {
+  card = @selected
+  @put_advice_away()
+  @put_down()
+  @revise((edit plan) => plan.toggle_pin(card))
 }
 
 pub fn App.move_dresser(edit self, dresser: Dresser) {

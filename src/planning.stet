@@ -72,6 +72,7 @@ fn pile(app: App, role: Role, heading: Str) {
 // A card that's been dealt with has a mark.
 fn card_mark(plan: Plan, card: Card) -> Str? {
   if plan.underneath.has(card.garment) { return "≈" }
+  if plan.is_pinned(card) { return "#" }
   if plan.job_for(card) is not none { "✓" } else { none }
 }
 
@@ -128,6 +129,7 @@ pub fn handle_keys(edit app: App) {
 
   if ui.is_pressed(:char('v')) { app.ask() }
   if ui.is_pressed(:char('w')) { app.toggle_underneath() }
+  if ui.is_pressed(:char('.')) { app.toggle_pin() }
   if ui.is_pressed(:char('z')) { app.undo() }
   if ui.is_pressed(:escape) { app.back_to_deck() }
   if ui.is_pressed(:char('x')) or ui.is_pressed(:backspace) { app.take_back() }
