@@ -16,21 +16,30 @@ Space to rehearse. You're told that Ada can't reach it from the front.
 |-|-|
 | `a` to `u` except `q`, or the arrows and Enter | Picks up a card. The arrows move it, Enter puts it down, and Esc cancels |
 | `x`, `z` | Takes the selected card off the board, undoes a change |
+| `.` | Pins the selected card where it is, or unpins it |
 | `w` | Wears the selected card's garment underneath, or stops wearing it |
 | `1`, `2`, `3` | Moves a dresser to the actor's next side |
 | `v` | Asks the wardrobe mistress for advice. Enter takes it, and Esc or any other of these keys puts it away |
 | Space | Rehearses, or goes back to the plan. ← and → step through the seconds, and Enter skips to the entrance |
 | Tab, `q` | Goes to the next night, quits. Plans aren't saved |
 
+## Pins
+`.` puts down a card that's held, and then pins or unpins the selected card, which has to be on the
+board. A pinned card has `#` in place of its ✓ in the deck. You can't pick it up, take it off the
+board or wear its garment underneath, but its dresser can still change sides. Pinning is a change of
+its own, which `z` undoes. It makes no difference to a rehearsal, and costs no ★.
+
 ## Advice
 A plan *can be finished* if dealing more cards, or none, makes it a win. When you press `v`, a card
 that's held is put down, and the wardrobe mistress gives the first of these that applies:
 
-1. A garment to wear underneath, or to stop wearing, if no board wins with what's there.
+1. A garment to wear underneath, or to stop wearing, if no board wins with what's there. If the
+   garment's card is pinned, she first has you unpin it.
 2. A dresser to send to the empty side, if no board wins with these sides.
-3. A card to take off, marked `✗` on the board, if the plan can't be finished.
-4. A card to deal, with its place marked `▒`, if the plan doesn't win yet.
-5. "Ready", if it wins.
+3. A card to unpin, if a plan of just the pinned cards can't be finished.
+4. An unpinned card to take off, marked `✗` on the board, if the plan can't be finished.
+5. A card to deal, with its place marked `▒`, if the plan doesn't win yet.
+6. "Ready", if it wins.
 
 Taking advice is one change, which `z` undoes. A rehearsal that wins earns its night a ★. But once
 she has given any advice but "ready" for a night, taken or not, a win there earns a hollow star, ☆.

@@ -21,6 +21,7 @@ const keys: [(Str, Str)] = [
   ("a-u", "Pick up a card. Or choose it with the arrows, and press Enter."),
   ("arrows", "Move it on the board. Enter puts it down, and Esc cancels."),
   ("x, z", "Take the selected card off the board. Undo."),
+  (".", "Pin the selected card where it is (# in the deck), or unpin it."),
   ("w", "Wear the selected card's garment underneath, or stop wearing it."),
   ("1, 2, 3", "Move Ada, Ben or Cleo to the actor's next side."),
   ("v", "Ask the wardrobe mistress for advice. Enter takes it. After any advice"),
@@ -32,7 +33,6 @@ const keys: [(Str, Str)] = [
 pub const key_hints = "Enter plan the change  q quit"
 
 pub fn show() {
-  ui.label("")
   ui.column(gap: 1, () => {
     ui.text(story)
     entries(rules, Style { color: :yellow })

@@ -791,3 +791,10 @@ test "whatever keys are pressed, a pinned card stays where it is" (
     }
   }
 }
+
+test "the help page explains . and #, and still ends with its last key" {
+  var player = Player()
+  page = player.press("?")
+  expect page.contains(".         Pin the selected card where it is (# in the deck), or unpin it.")
+  expect page.lines()[22].ends_with("Show this page.")
+}
