@@ -1,7 +1,8 @@
 // Types into the built program, PROGRAM, on a terminal of its own, and checks what it draws.
 //
-// It loses the first night, and then wins it. Then it wins opening night on advice alone, and times
-// each answer. Whole screens are tested in src/view.tests.
+// It loses the first night, and then wins it. Then it wins opening night on advice alone, from an
+// empty board and again with every card pinned, and times each answer. Whole screens are tested in
+// src/view.tests.
 import exec
 import net
 import settings
@@ -59,6 +60,15 @@ fn main() {
   take_advice_until_ready(terminal, edit screen)
   terminal.add(" ".bytes)
   wait_for(terminal, edit screen, "☆Opening night")
+
+  // The corset and the gloves come out from underneath, so that all twenty cards can be pinned.
+  terminal.add(" kwmw".bytes)
+  for key in "abcdefghijklmnoprstu".chars { terminal.add("{key}.".bytes) }
+  wait_for(terminal, edit screen, "#u")
+  if screen.frame(0).text().count("#") != 20 { panic("some cards weren't pinned") }
+  take_advice_until_ready(terminal, edit screen)
+  terminal.add(" ".bytes)
+  wait_for(terminal, edit screen, "ON CUE!")
   terminal.add("qy".bytes)
 
   // Read to the end, since it can't end while the terminal's buffer is full.
