@@ -55,8 +55,14 @@ pub fn advise(plan: Plan) -> Advice {
 
   // The harm: work that could have led to a win is never thrown away.
   claim (result is :deal(_) | :ready) == any winner: Plan { finishes(winner, plan) }
-  claim (result is :take_off(_) | :deal(_) | :ready)
-    == any winner: Plan { winner.has_setup_of(plan) and is_win(winner) }
+  claim (result is :take_off(_) | :deal(_) | :ready) == any winner: Plan {
+    winner.has_setup_of(plan) and winner.keeps_pinned_cards_of(plan) and is_win(winner)
+  }
+
+  claim if result is :stop_wearing(_) | :wear(_) | :move(_) {
+    not any winner: Plan { winner.has_setup_of(plan) and is_win(winner) }
+  }
+
   claim (result is :ready) == is_win(plan)
 
   // Each step gets somewhere.
@@ -66,9 +72,10 @@ pub fn advise(plan: Plan) -> Advice {
   }
 
   claim if result is :take_off(card) {
-    any job in plan.jobs { job.card == card }
+    not plan.is_pinned(card) and any job in plan.jobs { job.card == card }
   }
 
+  claim if result is :unpin(card) { plan.is_pinned(card) }
   claim if result is :move(_) { can_be_finished(result.applied_to(plan.cleared())) }
 
   proof a_full_board_is_finished(plan)
@@ -156,20 +163,23 @@ fn can_be_finished_with(plan: Plan, job: Job) -> Bool {
 
 // Adds the plan's other cards to `kept`, which is a part of it, until that can't be finished.
 fn first_misplaced(plan: Plan, kept: Plan) -> Card {
-  proved require not plan.jobs.is_empty()
+  proved require plan.builds_on(kept), any winner: Plan { finishes(winner, kept) }
   proved require every winner: Plan { not finishes(winner, plan) }
 
   claim never panics except ["deep recursion"]
-  claim any job in plan.jobs { job.card == result }
+  claim any job in plan.jobs { job.card == result and not kept.jobs.has(job) }
 
   var so_far = copy kept
-  others = plan.jobs.filter(job => not kept.jobs.has(job))
+  others = plan.jobs.filter(job => kept.job_for(job.card) is none)
   in_order = others.sorted_by(job => (job.start, Int(job.card)))
+  prove every job in plan.jobs { kept.jobs.has(job) or in_order.has(job) }
   for at, job in in_order {
-    invariant so_far.has_setup_of(plan)
+    invariant so_far.builds_on(kept)
       and every earlier in in_order[..at] { so_far.jobs.has(earlier) }
-    invariant at == 0 or any winner: Plan { finishes(winner, so_far) }
+    invariant so_far.has_pins_of(kept)
+    invariant any winner: Plan { finishes(winner, so_far) }
 
+    prove every other in kept.jobs { other.card != job.card }
     so_far = Advice.deal(job).applied_to(so_far)
     if not can_be_finished(so_far) { return job.card }
   }
@@ -188,6 +198,7 @@ fn dresser_to_move(setup: Plan) -> Dresser? {
 
 fn change_underneath(plan: Plan) -> Advice {
   claim result is :stop_wearing(_) | :wear(_) | :unpin(_)
+  claim if result is :unpin(card) { plan.is_pinned(card) }
 
   // The dressers are alike, so one move reaches every other choice of sides.
   winners = choices_underneath(plan.night)

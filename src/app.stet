@@ -17,6 +17,12 @@ pub type Star = full | hollow
 
 // A night's work, while another night is on the screen.
 type Shelved { plan: Plan, past: List<Plan> }
+  claim is_safe_to_undo(@plan, @past)
+
+// Going back through these plans, one at a time, never disturbs a pinned card.
+spec fn is_safe_to_undo(plan: Plan, past: [Plan]) -> Bool {
+  every at, earlier in past { earlier.keeps_pinned_cards_of(past.get(at + 1) else plan) }
+}
 
 pub type App {
   pub readonly plan: Plan,
@@ -42,6 +48,9 @@ pub type App {
   claim if @mode is :holding(job) { @plan.accepts(job) and not @plan.is_pinned(job.card) }
   // Advice is never left over from another plan.
   claim if @mode is :advised(advice) { advice == advise(@plan) }
+  claim is_safe_to_undo(@plan, @past)
+  // A card never moves on the board, or leaves it, while it's pinned.
+  claim every pub method except [next_night] { @plan.keeps_pinned_cards_of(old @plan) }
 
 pub fn App.new(night: Night) -> App { App { plan: Plan(night), is_reading_help: true } }
 
@@ -159,6 +168,7 @@ pub fn App.toggle_pin(edit self) {
   card = @selected
   @put_advice_away()
   @put_down()
+  prove @mode is :choosing
   @revise((edit plan) => plan.toggle_pin(card))
 }
 

@@ -1,6 +1,6 @@
 import ./cards { Card }
 import ./nights { Night }
-import ./samples { Change, attempt, job, plan_of, solution }
+import ./samples { Change, attempt, job, plan_of, solution, with_pins }
 
 fn summary(plan: Plan) -> List<(Card, Reason?, Size)> {
   critical_chain(plan).map(link => (link.job.card, link.reason, link.idle))
@@ -54,4 +54,14 @@ test "the whole deck piled on one hand" {
   }
 
   expect plan.jobs.size == 20 and critical_chain(plan).map(link => link.idle) == List.filled(7, 0)
+}
+
+test "pins make no difference to the chain" (
+  night: Night,
+  changes: List<Change>,
+  pins: List<Card>,
+) {
+  var plan = solution(night)
+  for change in changes { attempt(edit plan, change) }
+  expect critical_chain(with_pins(plan, pins)) == critical_chain(plan)
 }

@@ -59,6 +59,7 @@ pub type Plan {
   claim every card in @pins {
     any job in @jobs { job.card == card }
   }
+  claim every method { @keeps_pinned_cards_of(old self) }
 
 pub type Refusal =
   | not_tonight
@@ -95,6 +96,15 @@ pub spec fn Plan.has_setup_of(self, other: Plan) -> Bool {
   @night == other.night and @underneath == other.underneath and @stations == other.stations
 }
 
+pub spec fn Plan.has_pins_of(self, other: Plan) -> Bool { @pins == other.pins }
+
+// Each card that's pinned in `other` is in the same place in this plan.
+pub spec fn Plan.keeps_pinned_cards_of(self, other: Plan) -> Bool {
+  every job in other.jobs {
+    if other.pins.has(job.card) { @jobs.has(job) }
+  }
+}
+
 // This plan is `earlier` with more cards dealt, or none.
 pub spec fn Plan.builds_on(self, earlier: Plan) -> Bool {
   @has_setup_of(earlier) and every job in earlier.jobs { @jobs.has(job) }
@@ -103,6 +113,7 @@ pub spec fn Plan.builds_on(self, earlier: Plan) -> Bool {
 // This plan is `earlier`, with `job` in place of any other job for its card.
 pub spec fn Plan.is_after_dealing(self, earlier: Plan, job: Job) -> Bool {
   @has_setup_of(earlier)
+    and @has_pins_of(earlier)
     and @jobs.has(job)
     and (every other in @jobs { other == job or earlier.jobs.has(other) })
     and (every other in earlier.jobs { other.card == job.card or @jobs.has(other) })
@@ -143,6 +154,12 @@ pub fn Plan.take_back(edit self, card: Card) {
 }
 
 pub fn Plan.toggle_pin(edit self, card: Card) {
+  claim succeeds == any job in @jobs { job.card == card }
+  claim @has_setup_of(old self) and @jobs == old @jobs
+  claim every other: Card {
+    @pins.has(other) == ((old @pins).has(other) != (succeeds and other == card))
+  }
+
   if @job_for(card) is none { fail Refusal.nothing_to_pin }
   if @is_pinned(card) { @pins.retain(pinned => pinned != card) } else { @pins.push(card) }
 }

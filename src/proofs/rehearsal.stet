@@ -213,3 +213,10 @@ proof fn nothing_hides_the_uniform(garment: Garment, worn: [Garment]) {
 
   claim garment.shows_in(worn) == worn.has(garment)
 }
+
+pub proof fn pins_make_no_difference(a: Rehearsal, b: Rehearsal, seconds: Size) {
+  require a.plan.has_setup_of(b.plan), a.plan.jobs == b.plan.jobs
+
+  claim a.verdict() == b.verdict()
+  claim a.outfit_after(seconds) == b.outfit_after(seconds)
+}
