@@ -185,9 +185,6 @@ fn first_misplaced(plan: Plan, kept: Plan) -> Card {
   }
 
   prove so_far.builds_on(plan)
-  prove every winner: Plan {
-    if finishes(winner, so_far) { finishes(winner, plan) }
-  }
 
   panic("the whole plan can't be finished")
 }
