@@ -55,6 +55,13 @@ drawn.
 - Only garments that have a bulk are worn underneath, within the night's limit. Nothing of the
   bride's shows as the actor leaves the stage.
 
+**Pins**
+- Any card on the board can be pinned or unpinned, and no other. That changes nothing else in the
+  plan.
+- Nothing that you do within a night moves a pinned card or takes it off the board. That includes
+  undo, and taking advice.
+- Pins make no difference to a rehearsal's verdict, its conflict or the outfit at any second.
+
 **The outfit**
 - A garment goes on or comes off exactly when its job ends, unless a conflict has stopped the
   dressers.
@@ -97,10 +104,13 @@ drawn.
 
 **Advice**
 - She says "ready" exactly when the plan wins, and deals a card exactly when it can be finished but
-  doesn't win yet. So she never takes off a card, moves a dresser or changes what's underneath when
-  the plan can be finished.
+  doesn't win yet. So she never takes off or unpins a card, moves a dresser or changes what's
+  underneath when the plan can be finished.
 - She takes a card off exactly when the plan can't be finished, but another board wins with the same
-  sides and garments underneath. The card is one that's on the board.
+  sides and garments underneath, and with the pinned cards where they are. The card is on the board,
+  and isn't pinned.
+- She only has you unpin a card when there's no such board, and it's one that's pinned. She only moves
+  a dresser or changes what's underneath when no board at all wins with them as they are.
 - A card that she deals is undealt and isn't "breeches off", and the plan can still be finished with
   it in that place. After a move that she advises, some board wins.
 - Asking starts no rehearsal and, beyond putting down a card that's held, changes no plan.
@@ -117,12 +127,15 @@ drawn.
 - Which conflict is named, of several in one second.
 - Each night can be won. The tests play a solution to each from the keyboard.
 - From any plan, taking her advice again and again ends in a win. The tests follow it from random
-  plans.
-- Which garment, dresser, card or place she names, and that what's underneath comes before the sides.
-  A plain model agrees on every choice of sides and garments underneath, and on random boards.
-- She answers within half a second. A script times each answer on the way through opening night.
+  plans, with and without pins.
+- Which garment, dresser, card or place she names, and that what's underneath comes before the sides,
+  and the sides before the pins. A plain model agrees on every choice of sides and garments
+  underneath, and on random boards with random pins.
+- She answers within half a second. A script times each answer on the way through opening night,
+  from an empty board and from one with all twenty cards pinned.
+- Pins make no difference to the chain.
 - Enter takes her advice as one change, and the game's other keys put it away.
-- Undo, and that each night keeps its plan when you press Tab.
+- Undo, and that each night keeps its plan and its pins when you press Tab.
 - Space does start a rehearsal, and does nothing else to the plan first.
 - The screens, the other keys and the wording of the reports, including which flaws are named at the
   entrance, and that "could be sooner" is only said of a plan with no conflict.

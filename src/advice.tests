@@ -106,6 +106,12 @@ test "she has a card unpinned before its garment goes underneath" {
     == [:unpin(:corset_on), :wear(:corset_on), :unpin(:gloves_on), :wear(:gloves_on), :move(:ben)]
 }
 
+test "she mends what's underneath and the sides before a pin that's misplaced" {
+  plan = with_pins(plan_of([job(:gown_on, :ada, 0)]), [:gown_on])
+  expect advice_in_turn(plan)[..5]
+    == [:wear(:corset_on), :wear(:gloves_on), :move(:ben), :unpin(:gown_on), :take_off(:gown_on)]
+}
+
 test "a plan that wins is ready" { expect advise(solution(each(Night.all))) == :ready }
 
 expect Night.all.map(night => choices_underneath(night).size) == [1, 3, 10]
