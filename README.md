@@ -46,20 +46,21 @@ she has given any advice but "ready" for a night, taken or not, a win there earn
 Undo and Tab don't erase that, and a ★ that's already won stays.
 
 ## What's proved
-These hold for every plan, given the tables of cards, garments and nights. They're about what a
-rehearsal finds and what the wardrobe mistress advises, and stop before that's put into words or
-drawn.
+These hold for every plan, with the cards, garments and nights as the game defines them. They cover
+what the game works out. How that's worded and drawn is only tested, and so is that each key does
+its own job and no other.
 
 **The plan**
 - No card is on the board twice, and each is one of that night's. No two dressers share a place.
-- Only garments that have a bulk are worn underneath, within the night's limit. Nothing of the
+- What's worn underneath fits under the uniform, within that night's limit of bulk. Nothing of the
   bride's shows as the actor leaves the stage.
 
 **Pins**
 - Any card on the board can be pinned or unpinned, and no other. That changes nothing else in the
   plan.
-- Nothing that you do within a night moves a pinned card or takes it off the board. That includes
-  undo, and taking advice.
+- While a card is pinned, nothing that you do within a night moves it or takes it off the board, not
+  even undo or taking advice. That it stays pinned until you unpin it, or undo the pinning, is only
+  tested.
 - Pins make no difference to a rehearsal's verdict, its conflict or the outfit at any second.
 
 **The outfit**
@@ -86,15 +87,17 @@ drawn.
   corset and the gloves.
 
 **The chain**
-- It belongs to the plan that was rehearsed. It ends at the total time, and its work and idle time
-  add up to that.
-- A job holds up a later one exactly when the two couldn't share a second. Nothing holds up the
-  chain's first job. Each of the others follows the last job to hold it up, and has a true reason
-  for waiting. No other such chain to the total time has less idle time.
-- It sets the total time. While its cards stay in the same hands and order, with the same sides and
-  garments underneath, no plan without a conflict saves more than its idle time.
-- Its idle times are exact. If the plan has no conflict, any one of its jobs can start that much
-  sooner without causing one. Starting a second sooner still always causes one.
+
+A job *holds up* a later one if the two couldn't share a second. *Idle time* is a gap before one of
+the chain's jobs.
+- The chain belongs to the plan that was rehearsed. It ends at the total time, and its jobs and idle
+  time add up to that.
+- Nothing holds up its first job. Each of the others follows the last job to hold it up, and has a
+  true reason for waiting. No other such chain has less idle time.
+- It sets the total time. To save more than its idle time without a conflict, you'd have to change
+  its cards, their hands or their order, or else the sides or what's underneath.
+- Its gaps are exact. If the plan has no conflict, moving any one job up to close its gap causes
+  none. Moving that job a second further always causes one.
 
 **Rehearsing**
 - No key but Space starts a rehearsal. Starting one puts down a card that's held, and otherwise
@@ -106,21 +109,22 @@ drawn.
 - She says "ready" exactly when the plan wins, and deals a card exactly when it can be finished but
   doesn't win yet. So she never takes off or unpins a card, moves a dresser or changes what's
   underneath when the plan can be finished.
-- She takes a card off exactly when the plan can't be finished, but another board wins with the same
-  sides and garments underneath, and with the pinned cards where they are. The card is on the board,
-  and isn't pinned.
-- She only has you unpin a card when there's no such board, and it's one that's pinned. She only moves
-  a dresser or changes what's underneath when no board at all wins with them as they are.
-- A card that she deals is undealt and isn't "breeches off", and the plan can still be finished with
-  it in that place. After a move that she advises, some board wins.
+- She takes a card off exactly when the plan can't be finished, but a plan of just its pinned cards,
+  if any, can be. The card is on the board, and isn't pinned.
+- She only has you unpin a card when a plan of just the pinned cards can't be finished, and it's one
+  of those.
+- She only moves a dresser or changes what's underneath when no board at all wins with them as they
+  are. After she moves a dresser, some board wins, though perhaps none that keeps your pinned cards.
+- A card that she deals isn't on the board yet and isn't "breeches off", and the plan can still be
+  finished with it in that place.
 - Asking starts no rehearsal and, beyond putting down a card that's held, changes no plan.
 - Advice that's waiting to be taken is always for the plan as it is now.
 - Working out her advice ends. Unless she's choosing a garment for underneath, it can only crash by
   running out of stack or memory.
 
 ## What's only tested
-- A job waits for no other fastener (`Card.needs`) or garment (`Card.is_blocked_by`) than those
-  above. The proofs about conflicts and reasons take both as given.
+- No fastener or garment stops a job, except as "The outfit" says above. The proofs about conflicts
+  take the game's word for which ones do.
 - Which garments are shown as undone.
 - Those, and outfits, conflicts and wins, agree with a plain model, for every way to move one card
   of a solution and for random plans.
@@ -136,7 +140,8 @@ drawn.
 - Pins make no difference to the chain.
 - Enter takes her advice as one change, and the game's other keys put it away.
 - Undo, and that each night keeps its plan and its pins when you press Tab.
-- Space does start a rehearsal, and does nothing else to the plan first.
+- Space rehearses, `v` asks and `.` pins the selected card, and none does anything else to the plan,
+  beyond putting down a card that's held.
 - The screens, the other keys and the wording of the reports, including which flaws are named at the
   entrance, and that "could be sooner" is only said of a plan with no conflict.
 - The rest of the program doesn't crash or hang, on random keys and at any size of terminal.
