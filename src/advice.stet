@@ -2,10 +2,10 @@
 import ./cards { Card }
 import ./nights { Night }
 import ./plan { Dresser, Job, Plan }
-import ./rehearsal { is_win }
+import ./rehearsal { is_missing, is_win }
 import ./search {
-  a_full_board_is_finished, can_be_finished, either_hand_will_do, finishes, is_missing,
-  missing_cards, places, plays,
+  a_full_board_is_finished, can_be_finished, either_hand_will_do, finishes, missing_cards, places,
+  plays,
 }
 
 // A garment is named by the card that puts it on. A dresser moves to the empty side.

@@ -90,6 +90,28 @@ pub fn Rehearsal.flaws_after(self, seconds: Size) -> List<Flaw> {
   @plan.night.garments().filter_map(garment => now.flaw(garment))
 }
 
+spec fn would_mend(card: Card, flaw: Flaw) -> Bool {
+  match flaw {
+    :missing(garment) => card.garment == garment and card.action == :put_on
+    :undone(garment) => card.garment == garment and card.action == :fasten
+    :showing(garment) => card.garment == garment and card.action == :take_off
+  }
+}
+
+// What the player is told of a plan that's unfinished.
+pub fn Rehearsal.flaws_to_mend(self) -> List<Flaw> {
+  proved require @verdict() is :unfinished
+
+  claim not result.is_empty()
+
+  // The harm: being sent after a card that's already dealt, or that no win needs.
+  claim every flaw in result {
+    any card: Card { is_missing(@plan, card) and would_mend(card, flaw) }
+  }
+
+  @flaws_after(cue)
+}
+
 pub fn Rehearsal.verdict(self) -> Verdict {
   claim (result is :on_cue)
     == (@conflict is none and @plan.total_time() <= cue and @is_bride_after(cue))
@@ -111,6 +133,10 @@ pub spec fn is_needed(plan: Plan, card: Card) -> Bool {
   plan.night.includes(card.garment)
     and not plan.underneath.has(card.garment)
     and card.garment != :breeches
+}
+
+pub spec fn is_missing(plan: Plan, card: Card) -> Bool {
+  is_needed(plan, card) and every job in plan.jobs { job.card != card }
 }
 
 // What a win looks like on the board. `a_win_is_on_cue` proves that a rehearsal agrees.

@@ -1,5 +1,7 @@
 import ./chain { critical_chain }
-import ./samples { job, plan_of, solution }
+import ./nights { Night }
+import ./plan { Second, board_seconds }
+import ./samples { attempt, job, plan_of, solution }
 
 fn verdict_on(jobs: [Job]) -> Text { verdict(Rehearsal(plan_of(jobs))) }
 
@@ -44,6 +46,79 @@ test "what's done in the eighth second isn't a flaw at the entrance" {
   plan.deal(job(:zip_gown, :cleo, 7))
   plan.take_back(:veil_on)
   expect verdict(Rehearsal(plan)) == "NOT A BRIDE YET. No conflicts, but at the entrance: no veil."
+}
+
+// A night's solution, with a pause before the jobs that start at `from` or later. The breeches come
+// off in that pause, if they can.
+fn slowed(night: Night, from: Second, pause: Size) -> Plan {
+  var plan = solution(night)
+  for dealt in solution(night).jobs.filter(dealt => dealt.start >= from) {
+    plan.deal(Job { ..dealt, start: dealt.start + pause })
+  }
+
+  attempt(edit plan, :deal(job(:breeches_off, :ben, from)))
+  without_conflicts(plan)
+}
+
+fn without_conflicts(take plan: Plan) -> Plan {
+  while Rehearsal(plan).conflict is some(found) {
+    match found.cause {
+      :obstacle(culprit, _) | :clash(_, culprit, _) => plan.take_back(culprit.card)
+    }
+  }
+
+  plan
+}
+
+// Takes a card off the board or its garment from underneath, along with the cards that need it.
+fn forgetting(take plan: Plan, card: Card) -> Plan {
+  if plan.underneath.has(card.garment) { plan.toggle_underneath(card.garment) }
+  plan.take_back(card)
+  without_conflicts(plan)
+}
+
+// Works the verdict out from the cards that are left in the deck, without looking at any outfit.
+fn expect_verdict_names_undealt_cards(plan: Plan) {
+  undealt = plan.night.cards().filter(card => {
+    card != :breeches_off and plan.job_for(card) is none and not plan.underneath.has(card.garment)
+  })
+
+  lacking = plan.night.garments().filter_map(garment => {
+    card = try undealt.first_where(card => card.garment == garment)
+    match card.action {
+      :unfasten | :take_off => "{garment.title} showing"
+      :put_on => "no {garment.title}"
+      :fasten => "{garment.title} undone"
+    }
+  })
+
+  said = verdict(Rehearsal(plan))
+  expect said.starts_with("NOT A BRIDE YET") == not lacking.is_empty()
+  if lacking.is_empty() { return }
+
+  when = if plan.total_time() > 8 { "even after {plan.total_time()}s" } else { "at the entrance" }
+  rest = if lacking.size > 3 { ", and {lacking.size - 3} more" } else { "" }
+  expect said
+    == "NOT A BRIDE YET. No conflicts, but {when}: {lacking.first_items(3).join(", ")}{rest}."
+}
+
+test "whichever card is forgotten, and however slow the plan, the verdict names what it lacks" {
+  night = each(Night.all)
+  plan = slowed(night, 4, each(0..=board_seconds - cue))
+  for card in night.cards() { expect_verdict_names_undealt_cards(forgetting(plan, card)) }
+}
+
+test "the verdict names what a random plan lacks" (
+  night: Night,
+  from: Second,
+  pause: u8,
+  forgotten: List<Card>,
+) {
+  var plan = slowed(night, from, pause % (board_seconds - cue + 1))
+  for card in forgotten {
+    plan = forgetting(plan, card)
+    expect_verdict_names_undealt_cards(plan)
+  }
 }
 
 test "three flaws are all named" {

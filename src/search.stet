@@ -6,7 +6,7 @@
 import ./cards { Card, card_that_moves }
 import ./conflicts { can_run, clash, get_along, is_calm, is_done, is_worn, reach_obstacle }
 import ./plan { Dresser, Hand, Job, Plan, cue }
-import ./rehearsal { is_needed, is_win }
+import ./rehearsal { is_missing, is_needed, is_win }
 import ./wardrobe { Garment }
 
 part proofs/search
@@ -113,10 +113,6 @@ fn with_jobs(plan: Plan, jobs: [Job]) -> Plan {
   }
 
   whole
-}
-
-pub spec fn is_missing(plan: Plan, card: Card) -> Bool {
-  is_needed(plan, card) and every job in plan.jobs { job.card != card }
 }
 
 // The cards that a win needs and that aren't on the board. The gown hides the breeches.
