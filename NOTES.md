@@ -26,6 +26,8 @@
 12. I never see or take advice that was meant for another plan.
 13. A card never moves on the board, or leaves it, while it's pinned.
 14. Pins make no difference to what a rehearsal finds.
+15. Every flaw that NOT A BRIDE YET names or counts is one that a card I haven't dealt would mend,
+    and it names at least one.
 
 ## Other rules
 The game's help page has the rules of the puzzle. These are the finer points.
@@ -42,6 +44,9 @@ The game's help page has the rules of the puzzle. These are the finer points.
   the deck's order decides. Of several garments in a job's way, the outermost is named.
 - The dressers freeze at a conflict. The actor still enters at second 8, in whatever is on by then.
 - A conflict after second 8 loses too.
+- NOT A BRIDE YET gives the flaws that remain once every job has ended, but never the breeches. If the
+  plan takes more than 8 seconds, it says "even after 12s", with the total time. LATE gives the flaws
+  at the entrance. Both name up to three, from the skin outward, and count the rest.
 - The chain describes the board as it's dealt, even if there's a conflict. Then it names its gaps,
   but doesn't say that a job could be sooner. Of jobs that end together, it follows the one with the
   least idle time behind it.

@@ -86,6 +86,11 @@ its own job and no other.
 - No plan wins the dress rehearsal without the corset underneath, or opening night without both the
   corset and the gloves.
 
+**NOT A BRIDE YET**
+- It has at least one flaw, and each is one that a card you haven't dealt would mend. That card is
+  never "breeches off".
+- If a win needs a card that you haven't dealt, that card's garment is among the flaws.
+
 **The chain**
 
 A job *holds up* a later one if the two couldn't share a second. *Idle time* is a gap before one of
@@ -142,8 +147,8 @@ the chain's jobs.
 - Undo, and that each night keeps its plan and its pins when you press Tab.
 - Space rehearses, `v` asks and `.` pins the selected card, and none does anything else to the plan,
   beyond putting down a card that's held.
-- The screens, the other keys and the wording of the reports, including which flaws are named at the
-  entrance, and that "could be sooner" is only said of a plan with no conflict.
+- The screens, the other keys and the wording of the reports, including which flaws are named and
+  which are only counted, and that "could be sooner" is only said of a plan with no conflict.
 - The rest of the program doesn't crash or hang, on random keys and at any size of terminal.
 
 ## Where things are
@@ -151,7 +156,7 @@ the chain's jobs.
 |-|-|
 | wardrobe, cards, nights | The puzzles, as tables |
 | plan, conflicts, rehearsal, chain | The rules |
-| proofs/ | Lemmas about rehearsals, the chain, what has to be worn underneath, and the search |
+| proofs/ | Lemmas about rehearsals, flaws, the chain, what has to be worn underneath, and the search |
 | search, advice | Whether a plan can be finished, and the next step toward a win |
 | app, playback | The state of the game |
 | words, report | Names and sentences |

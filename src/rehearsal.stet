@@ -1,10 +1,11 @@
 // Runs a plan: what the actor wears at each second, and how the entrance goes.
 import ./cards { Card, card_that_moves }
 import ./conflicts { Conflict, earliest_conflict, get_along, is_calm, is_done, is_worn }
+import ./nights { Night }
 import ./plan { Job, Plan, Second, cue }
 import ./wardrobe { Garment, Part }
 
-part proofs/rehearsal, proofs/underneath, proofs/win
+part proofs/flaws, proofs/rehearsal, proofs/underneath, proofs/win
 
 // `worn` runs from the skin outward. `loose` has those that are worn with a fastener undone.
 pub data Outfit { worn: List<Garment>, loose: List<Garment> }
@@ -70,6 +71,7 @@ spec fn Outfit.suits_bride(self, garment: Garment) -> Bool {
 
 fn Outfit.flaw(self, garment: Garment) -> Flaw? {
   claim (result is none) == @suits_bride(garment)
+  claim if result is some(flaw) { flaw.garment() == garment }
 
   match garment.role {
     :soldier => if garment.shows_in(@worn) { :showing(garment) } else { none }
@@ -78,38 +80,60 @@ fn Outfit.flaw(self, garment: Garment) -> Flaw? {
   }
 }
 
+spec fn Outfit.has_flaw(self, night: Night, flaw: Flaw) -> Bool {
+  night.includes(flaw.garment()) and @flaw(flaw.garment()) == flaw
+}
+
+fn Outfit.flaws(self, night: Night) -> List<Flaw> {
+  claim result.is_empty() == every garment in night.garments() { @suits_bride(garment) }
+  claim every flaw: Flaw { result.has(flaw) == @has_flaw(night, flaw) }
+
+  prove every garment: Garment { night.garments().has(garment) == night.includes(garment) }
+
+  night.garments().filter_map(garment => @flaw(garment))
+}
+
 spec fn Rehearsal.is_bride_after(self, seconds: Size) -> Bool {
   every garment in @plan.night.garments() { @outfit_after(seconds).suits_bride(garment) }
 }
 
 pub fn Rehearsal.flaws_after(self, seconds: Size) -> List<Flaw> {
   claim result.is_empty() == @is_bride_after(seconds)
-
-  now = @outfit_after(seconds)
-
-  @plan.night.garments().filter_map(garment => now.flaw(garment))
-}
-
-spec fn would_mend(card: Card, flaw: Flaw) -> Bool {
-  match flaw {
-    :missing(garment) => card.garment == garment and card.action == :put_on
-    :undone(garment) => card.garment == garment and card.action == :fasten
-    :showing(garment) => card.garment == garment and card.action == :take_off
+  claim every flaw: Flaw {
+    result.has(flaw) == @outfit_after(seconds).has_flaw(@plan.night, flaw)
   }
+
+  @outfit_after(seconds).flaws(@plan.night)
 }
 
-// What the player is told of a plan that's unfinished.
+// What's still wrong once every job has ended, but for the breeches, which the gown will hide.
 pub fn Rehearsal.flaws_to_mend(self) -> List<Flaw> {
   proved require @verdict() is :unfinished
 
-  claim not result.is_empty()
+  spec end = max(@plan.total_time(), cue)
+  claim not result.is_empty() by {
+    if @outfit_after(end).has_flaw(@plan.night, :showing(:breeches)) {
+      the_breeches_are_not_the_only_flaw(@outfit_after(end), @plan.night)
+    }
+  }
 
   // The harm: being sent after a card that's already dealt, or that no win needs.
   claim every flaw in result {
     any card: Card { is_missing(@plan, card) and would_mend(card, flaw) }
+  } by {
+    a_flaw_lacks_a_card(self, end, flaw)
   }
 
-  @flaws_after(cue)
+  // Nor is a card that was forgotten ever left out.
+  claim every card: Card {
+    if is_missing(@plan, card) {
+      any flaw in result { flaw.garment() == card.garment }
+    }
+  } by {
+    a_missing_card_leaves_a_flaw(self, end, card)
+  }
+
+  @flaws_after(max(@plan.total_time(), cue)).filter(flaw => flaw != :showing(:breeches))
 }
 
 pub fn Rehearsal.verdict(self) -> Verdict {

@@ -16,8 +16,10 @@ pub fn verdict(rehearsal: Rehearsal) -> Text {
   match rehearsal.verdict() {
     :on_cue => "ON CUE! The bride is ready in {total}s, and walks on to a gasp from the house."
     :late => "LATE by {total - cue}s. The change takes {total}s. At the entrance: {at_entrance}."
-    :unfinished =>
-      "NOT A BRIDE YET. No conflicts, but at the entrance: {flaws(rehearsal.flaws_to_mend())}."
+    :unfinished => {
+      when = if total > cue { "even after {total}s" } else { "at the entrance" }
+      "NOT A BRIDE YET. No conflicts, but {when}: {flaws(rehearsal.flaws_to_mend())}."
+    }
     :stopped(found) => "CONFLICT in second {found.second + 1}: {conflict(rehearsal.plan, found)}."
   }
 }

@@ -38,7 +38,7 @@ test "a plan with no conflict is judged at the entrance" {
   plan.deal(job(:veil_on, :ada, 9))
   expect verdict(Rehearsal(plan)) == "LATE by 2s. The change takes 10s. At the entrance: no veil."
   expect verdict(Rehearsal(Plan(:tech)))
-    .ends_with("breeches showing, no gown, coat showing, and 3 more.")
+    .ends_with("no gown, coat showing, sword belt showing, and 2 more.")
 }
 
 test "what's done in the eighth second isn't a flaw at the entrance" {
