@@ -743,6 +743,40 @@ test "her advice works round a pin, and pins nothing" {
   expect won.contains("ON CUE! The bride is ready in 7s") and won.contains("☆Tech run")
 }
 
+test "she moves the dresser whose move keeps my pin" {
+  var player = Player()
+  _ = player.press("2231")
+  expect Dresser.all.map(dresser => player.app.plan.station(dresser)) == [:left, :right, :back]
+  expect player.press("b{right}.v").contains("Move Ben to the front.")
+
+  _ = player.press("\r")
+  for dealt in [
+    job(:unstrap_helmet, :ada, 0),
+    job(:unbuckle_belt, :ben, 1),
+    job(:belt_off, :ada, 2),
+    job(:unbutton_coat, :ben, 2),
+    job(:coat_off, :cleo, 3),
+    job(:gown_on, :ada, 4),
+    job(:zip_gown, :ada, 6),
+    job(:veil_on, :ben, 6),
+  ] {
+    _ = player.press("v")
+    expect player.app.mode == :advised(:deal(dealt))
+    expect player.press("\r").contains("#b helmet off")
+  }
+
+  expect player.press(" ").contains("ON CUE! The bride is ready in 7s")
+}
+
+test "with no pin to keep, or no move that keeps them all, she moves the first dresser who'll do" {
+  var player = Player()
+  expect player.press("2231b{right}v").contains("Move Ada to the front.")
+  _ = player.press(".")
+  player.deal(job(:zip_gown, :ben, 7))
+  expect player.press(".v").contains("Move Ada to the front.")
+  expect player.press("\rv").contains(`Unpin "helmet off".`)
+}
+
 test "advice to unpin leaves the card on the board, and one z pins it again" {
   var player = Player()
   pinned = player.press("b.")
