@@ -47,6 +47,13 @@ pub fn Advice.applied_to(self, plan: Plan) -> Plan {
   changed
 }
 
+// Some board wins with these sides and garments underneath, and has each pinned card where it is.
+spec fn can_keep_pins(plan: Plan) -> Bool {
+  any winner: Plan {
+    winner.has_setup_of(plan) and winner.keeps_pinned_cards_of(plan) and is_win(winner)
+  }
+}
+
 // A fault underneath comes first, then one in the sides, in the pins, and in the rest of the board.
 // This works from the other end, since a board that can win clears all that come before it.
 pub fn advise(plan: Plan) -> Advice {
@@ -55,12 +62,17 @@ pub fn advise(plan: Plan) -> Advice {
 
   // The harm: work that could have led to a win is never thrown away.
   claim (result is :deal(_) | :ready) == any winner: Plan { finishes(winner, plan) }
-  claim (result is :take_off(_) | :deal(_) | :ready) == any winner: Plan {
-    winner.has_setup_of(plan) and winner.keeps_pinned_cards_of(plan) and is_win(winner)
-  }
+  claim (result is :take_off(_) | :deal(_) | :ready) == can_keep_pins(plan)
 
   claim if result is :stop_wearing(_) | :wear(_) | :move(_) {
     not any winner: Plan { winner.has_setup_of(plan) and is_win(winner) }
+  }
+
+  // Nor does her own move spoil pins that another move would keep.
+  claim every dresser: Dresser {
+    if result is :move(_) and can_keep_pins(Advice.move(dresser).applied_to(plan)) {
+      can_keep_pins(result.applied_to(plan))
+    }
   }
 
   claim (result is :ready) == is_win(plan)

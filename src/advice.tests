@@ -144,6 +144,13 @@ fn are_winning_sides(night: Night, sides: [Side]) -> Bool {
 
 fn sides_of(plan: Plan) -> List<Side> { Dresser.all.map(dresser => plan.station(dresser)) }
 
+// The sides once this dresser has gone to the empty one.
+fn sides_after(plan: Plan, dresser: Dresser) -> List<Side> {
+  var sides = sides_of(plan)
+  sides[Int(dresser)] = Side.all.filter(side => not sides.has(side))[0]
+  sides
+}
+
 fn model_for_setup(plan: Plan) -> Advice? {
   wanted = winning_underneath(plan.night)
   for card in Card.all {
@@ -160,9 +167,14 @@ fn model_for_setup(plan: Plan) -> Advice? {
 
   if are_winning_sides(plan.night, sides_of(plan)) { return none }
   for dresser in Dresser.all {
-    var sides = sides_of(plan)
-    sides[Int(dresser)] = Side.all.filter(side => not sides.has(side))[0]
-    if are_winning_sides(plan.night, sides) { return :move(dresser) }
+    moves = arrangements(plan).filter(moved => sides_of(moved) == sides_after(plan, dresser))
+    var pinned = copy moves[0]
+    for card in Card.all.filter(card => not plan.is_pinned(card)) { pinned.take_back(card) }
+    if can_be_finished(pinned) { return :move(dresser) }
+  }
+
+  for dresser in Dresser.all {
+    if are_winning_sides(plan.night, sides_after(plan, dresser)) { return :move(dresser) }
   }
 
   panic("one move is enough")
@@ -221,6 +233,32 @@ test "she agrees with the model on every choice of sides and garments underneath
   plan = each(arrangements(each(choices_underneath(each(Night.all)))))
   advice = advise(plan)
   expect advice == model(plan) and advice.applied_to(plan) != plan
+}
+
+// The same plan, with the dressers standing in each way that no board wins with.
+fn losing_arrangements(plan: Plan) -> List<Plan> {
+  arrangements(plan).filter(moved => not are_winning_sides(plan.night, sides_of(moved)))
+}
+
+test "she agrees with the model on whom to move, whichever card of a solution is pinned" {
+  solved = solution(:tech)
+  plan = each(losing_arrangements(with_pins(solved, [each(solved.jobs).card])))
+  expect advise(plan) is :move(_) and advise(plan) == model(plan)
+}
+
+test "she agrees with the model on whom to move, with random pins" (
+  night: Night,
+  sides: u8,
+  pins: [(u8, Dresser); 3],
+) {
+  choices = losing_arrangements(solution(night))
+  var plan = copy choices[sides % choices.size]
+  for (choice, dresser) in pins {
+    dealt = Job { ..plan.jobs[choice % plan.jobs.size], dresser }
+    attempt(edit plan, :deal(dealt))
+    plan = with_pins(plan, [dealt.card])
+    expect advise(plan) is :move(_) and advise(plan) == model(plan)
+  }
 }
 
 // A random setup nearly always loses, so this starts from one that wins.
