@@ -28,6 +28,8 @@
 14. Pins make no difference to what a rehearsal finds.
 15. Every flaw that NOT A BRIDE YET names or counts is one that a card I haven't dealt would mend,
     and it names at least one.
+16. If moving one dresser would let a plan of just my pinned cards be finished, she never advises a
+    move that wouldn't.
 
 ## Other rules
 The game's help page has the rules of the puzzle. These are the finer points.
@@ -63,9 +65,11 @@ The game's help page has the rules of the puzzle. These are the finer points.
 - `q` asks first only if some night has cards on its board.
 - The wardrobe mistress names a garment to stop wearing that no win has underneath, or else one to
   wear that every win has there. Of several, she takes the first in the deck.
-- She sends to the empty side the first of Ada, Ben and Cleo whose move lets some board win.
-- Pins don't affect which garment or dresser she chooses. If the garment to wear has its card pinned,
-  she tells me to unpin that card.
+- Pins don't affect which garment she chooses. If the garment to wear has its card pinned, she tells
+  me to unpin that card.
+- She only moves a dresser when no board wins with these sides. She sends to the empty side the first
+  of Ada, Ben and Cleo whose move lets a plan of just the pinned cards be finished. If there's none,
+  she sends the first whose move lets some board win.
 - To find the card to take off, she goes through the unpinned cards by starting second and then in
   the deck's order, and names the first for which a plan of it, those before it and all the pinned
   cards can't be finished.

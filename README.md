@@ -35,7 +35,8 @@ that's held is put down, and the wardrobe mistress gives the first of these that
 
 1. A garment to wear underneath, or to stop wearing, if no board wins with what's there. If the
    garment's card is pinned, she first has you unpin it.
-2. A dresser to send to the empty side, if no board wins with these sides.
+2. A dresser to send to the empty side, if no board wins with these sides. If she can, she chooses one
+   whose move lets a plan of just the pinned cards be finished.
 3. A card to unpin, if a plan of just the pinned cards can't be finished.
 4. An unpinned card to take off, marked `✗` on the board, if the plan can't be finished.
 5. A card to deal, with its place marked `▒`, if the plan doesn't win yet.
@@ -119,7 +120,9 @@ the chain's jobs.
 - She only has you unpin a card when a plan of just the pinned cards can't be finished, and it's one
   of those.
 - She only moves a dresser or changes what's underneath when no board at all wins with them as they
-  are. After she moves a dresser, some board wins, though perhaps none that keeps your pinned cards.
+  are. After she moves a dresser, some board wins.
+- If sending one dresser to the empty side would let a plan of just your pinned cards be finished,
+  she never advises a move that wouldn't.
 - A card that she deals isn't on the board yet and isn't "breeches off", and the plan can still be
   finished with it in that place.
 - Asking starts no rehearsal and, beyond putting down a card that's held, changes no plan.

@@ -88,11 +88,15 @@ pub fn advise(plan: Plan) -> Advice {
   }
 
   claim if result is :unpin(card) { plan.is_pinned(card) }
-  claim if result is :move(_) { can_be_finished(result.applied_to(plan.cleared())) }
+  claim if result is :move(_) {
+    any winner: Plan { finishes(winner, result.applied_to(plan.cleared())) }
+  }
 
   proof a_full_board_is_finished(plan)
   if can_be_finished(plan) {
-    return if missing_cards(plan).is_empty() { :ready } else { :deal(next_job(plan)) }
+    if missing_cards(plan).is_empty() { return :ready }
+    prove is_missing(plan, missing_cards(plan)[0])
+    return :deal(next_job(plan))
   }
 
   pinned = plan.pinned_part()
@@ -103,7 +107,34 @@ pub fn advise(plan: Plan) -> Advice {
     return :unpin(first_misplaced(pinned, setup))
   }
 
-  if dresser_to_move(setup) is some(dresser) { :move(dresser) } else { change_underneath(plan) }
+  first_to_win = dresser_to_move(setup) else return change_underneath(plan)
+
+  prove every dresser: Dresser {
+    can_keep_pins(Advice.move(dresser).applied_to(plan))
+      == any winner: Plan { finishes(winner, Advice.move(dresser).applied_to(pinned)) }
+  } by {
+    only_pins_count(plan, dresser)
+  }
+
+  dresser = dresser_to_move(pinned) else first_to_win
+  proof only_pins_count(plan, dresser)
+  :move(dresser)
+}
+
+// What a move does for the pins can be told from a plan of just the pinned cards.
+proof fn only_pins_count(plan: Plan, dresser: Dresser) {
+  spec whole = Advice.move(dresser).applied_to(plan)
+  spec pinned = Advice.move(dresser).applied_to(plan.pinned_part())
+  spec setup = Advice.move(dresser).applied_to(plan.cleared())
+  claim can_keep_pins(whole) == any winner: Plan { finishes(winner, pinned) }
+  claim every winner: Plan {
+    if finishes(winner, pinned) { finishes(winner, setup) }
+  }
+
+  prove whole.has_setup_of(pinned) and pinned.builds_on(setup)
+  prove every winner: Plan {
+    winner.builds_on(pinned) == (winner.has_setup_of(whole) and winner.keeps_pinned_cards_of(whole))
+  }
 }
 
 fn next_job(plan: Plan) -> Job {
@@ -201,8 +232,9 @@ fn first_misplaced(plan: Plan, kept: Plan) -> Card {
   panic("the whole plan can't be finished")
 }
 
-fn dresser_to_move(setup: Plan) -> Dresser? {
-  Dresser.all.first_where(dresser => can_be_finished(Advice.move(dresser).applied_to(setup)))
+// The first dresser whose move to the empty side lets this plan be finished.
+fn dresser_to_move(plan: Plan) -> Dresser? {
+  Dresser.all.first_where(dresser => can_be_finished(Advice.move(dresser).applied_to(plan)))
 }
 
 fn change_underneath(plan: Plan) -> Advice {
