@@ -790,6 +790,33 @@ test "advice to unpin leaves the card on the board, and one z pins it again" {
   expect player.press("z") == pinned and player.app.helped.has(:tech)
 }
 
+fn advice_shown(screen: Str) -> Text { screen.lines()[20..23].join("\n").trim() }
+
+test "a card whose garment has to go underneath is unpinned for that reason" {
+  var player = Player()
+  expect advice_shown(player.press("\tk.v")) == """
+    Wardrobe mistress: Unpin "corset on".
+    No plan wins without the corset underneath, so this card has to leave the board.
+    """
+
+  expect player.press("\r").contains("✓k corset on") and player.app.plan.underneath.is_empty()
+
+  expect player.press("\tm.v").contains("Wear the corset underneath.")
+  expect advice_shown(player.press("\rv")) == """
+    Wardrobe mistress: Unpin "gloves on".
+    No plan wins without the gloves underneath, so this card has to leave the board.
+    """
+}
+
+test "a garment that only could go underneath is unpinned for its place" {
+  var player = Player()
+  expect advice_shown(player.press("\tkwl.v")) == """
+    Wardrobe mistress: Unpin "pearls on".
+    While it and any pinned cards before it stay where they are, no way of dealing
+    the rest makes a bride in 8 seconds without a conflict.
+    """
+}
+
 test "pins change nothing in a rehearsal, and cost no star" {
   var plain = Player(), pinned = Player()
   for dealt in around_the_gown() + [job(:gown_on, :ada, 4)] {
