@@ -75,6 +75,11 @@ pub fn advise(plan: Plan) -> Advice {
     }
   }
 
+  // Nor does she blame a card's place when no board at all would win.
+  claim if result is :unpin(_) {
+    any winner: Plan { winner.has_setup_of(plan) and is_win(winner) }
+  }
+
   claim (result is :ready) == is_win(plan)
 
   // Each step gets somewhere.

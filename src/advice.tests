@@ -1,5 +1,6 @@
 import ./cards { Side }
 import ./plan { Hand, board_seconds }
+import ./report
 import ./samples { Change, around_the_gown, attempt, job, plan_of, solution, wins, with_pins }
 import ./wardrobe { Garment }
 
@@ -281,4 +282,38 @@ test "she agrees with the model on a random board" (
       expect advise(pinned) == model(pinned)
     }
   }
+}
+
+// Follows her advice as far as the first deal, and checks each reason that she gives to unpin.
+fn expect_true_reasons_to_unpin(take plan: Plan) {
+  loop {
+    advice = advise(plan)
+    if advice is :deal(_) | :ready { return }
+    said = report.advice(plan, advice)
+    if said.contains("Unpin") and advice.card() is some(card) {
+      expect said.lines()[1]
+        == if winning_underneath(plan.night).has(card.garment) {
+          "No plan wins without the {card.garment.title} underneath, so this card has to leave the board."
+        } else {
+          "While it and any pinned cards before it stay where they are, no way of dealing the rest makes a bride in 8 seconds without a conflict."
+        }
+    }
+
+    plan = advice.applied_to(plan)
+  }
+}
+
+test "whichever card is pinned, her reason to unpin it is the true one" {
+  night = each(Night.all)
+  card = each(night.cards())
+  expect_true_reasons_to_unpin(with_pins(plan_of([job(card, :ada, 8)], night), [card]))
+}
+
+test "her reasons to unpin are the true ones on a random plan" (
+  night: Night,
+  changes: List<Change>,
+) {
+  var plan = Plan(night)
+  for change in changes { attempt(edit plan, change) }
+  expect_true_reasons_to_unpin(with_pins(plan, Card.all))
 }
