@@ -66,7 +66,8 @@ The game's help page has the rules of the puzzle. These are the finer points.
 - The wardrobe mistress names a garment to stop wearing that no win has underneath, or else one to
   wear that every win has there. Of several, she takes the first in the deck.
 - Pins don't affect which garment she chooses. If the garment to wear has its card pinned, she tells
-  me to unpin that card.
+  me to unpin that card, since no plan wins without the garment underneath. Any other unpinning is
+  blamed on where the card is.
 - She only moves a dresser when no board wins with these sides. She sends to the empty side the first
   of Ada, Ben and Cleo whose move lets a plan of just the pinned cards be finished. If there's none,
   she sends the first whose move lets some board win.

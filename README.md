@@ -34,7 +34,7 @@ A plan *can be finished* if dealing more cards, or none, makes it a win. When yo
 that's held is put down, and the wardrobe mistress gives the first of these that applies:
 
 1. A garment to wear underneath, or to stop wearing, if no board wins with what's there. If the
-   garment's card is pinned, she first has you unpin it.
+   garment's card is pinned, she first has you unpin it, and says that it has to leave the board.
 2. A dresser to send to the empty side, if no board wins with these sides. If she can, she chooses one
    whose move lets a plan of just the pinned cards be finished.
 3. A card to unpin, if a plan of just the pinned cards can't be finished.
@@ -118,7 +118,8 @@ the chain's jobs.
 - She takes a card off exactly when the plan can't be finished, but a plan of just its pinned cards,
   if any, can be. The card is on the board, and isn't pinned.
 - She only has you unpin a card when a plan of just the pinned cards can't be finished, and it's one
-  of those.
+  of those. She blames the card's place only if some board wins with these sides and garments
+  underneath, and says that its garment has to go underneath only if none does.
 - She only moves a dresser or changes what's underneath when no board at all wins with them as they
   are. After she moves a dresser, some board wins.
 - If sending one dresser to the empty side would let a plan of just your pinned cards be finished,

@@ -8,9 +8,11 @@ import ./search {
   plays,
 }
 
-// A garment is named by the card that puts it on. A dresser moves to the empty side.
+// A garment is named by the card that puts it on. A dresser moves to the empty side. `unpin` is for
+// a card that's misplaced, and `unpin_to_wear` for one whose garment has to go underneath.
 pub type Advice =
   | stop_wearing(Card)
+  | unpin_to_wear(Card)
   | wear(Card)
   | move(Dresser)
   | unpin(Card)
@@ -20,7 +22,8 @@ pub type Advice =
 
 pub fn Advice.card(self) -> Card? {
   match self {
-    :stop_wearing(card) | :wear(card) | :unpin(card) | :take_off(card) => card
+    :stop_wearing(card) | :unpin_to_wear(card) | :wear(card) => card
+    :unpin(card) | :take_off(card) => card
     :deal(job) => job.card
     :move(_) | :ready => none
   }
@@ -35,7 +38,7 @@ pub fn Advice.applied_to(self, plan: Plan) -> Plan {
     match self {
       :stop_wearing(card) | :wear(card) => changed.toggle_underneath(card.garment)
       :move(dresser) => changed.send_to_empty_side(dresser)
-      :unpin(card) => changed.toggle_pin(card)
+      :unpin(card) | :unpin_to_wear(card) => changed.toggle_pin(card)
       :take_off(card) => changed.take_back(card)
       :deal(job) => changed.deal(job)
       :ready => {}
@@ -64,7 +67,7 @@ pub fn advise(plan: Plan) -> Advice {
   claim (result is :deal(_) | :ready) == any winner: Plan { finishes(winner, plan) }
   claim (result is :take_off(_) | :deal(_) | :ready) == can_keep_pins(plan)
 
-  claim if result is :stop_wearing(_) | :wear(_) | :move(_) {
+  claim if result is :stop_wearing(_) | :unpin_to_wear(_) | :wear(_) | :move(_) {
     not any winner: Plan { winner.has_setup_of(plan) and is_win(winner) }
   }
 
@@ -92,7 +95,7 @@ pub fn advise(plan: Plan) -> Advice {
     not plan.is_pinned(card) and any job in plan.jobs { job.card == card }
   }
 
-  claim if result is :unpin(card) { plan.is_pinned(card) }
+  claim if result is :unpin(card) | :unpin_to_wear(card) { plan.is_pinned(card) }
   claim if result is :move(_) {
     any winner: Plan { finishes(winner, result.applied_to(plan.cleared())) }
   }
@@ -243,8 +246,8 @@ fn dresser_to_move(plan: Plan) -> Dresser? {
 }
 
 fn change_underneath(plan: Plan) -> Advice {
-  claim result is :stop_wearing(_) | :wear(_) | :unpin(_)
-  claim if result is :unpin(card) { plan.is_pinned(card) }
+  claim result is :stop_wearing(_) | :unpin_to_wear(_) | :wear(_)
+  claim if result is :unpin_to_wear(card) { plan.is_pinned(card) }
 
   // The dressers are alike, so one move reaches every other choice of sides.
   winners = choices_underneath(plan.night)
@@ -257,7 +260,7 @@ fn change_underneath(plan: Plan) -> Advice {
 
   for card in deck.filter(card => not plan.underneath.has(card.garment)) {
     if winners.all(winner => winner.underneath.has(card.garment)) {
-      return if plan.is_pinned(card) { :unpin(card) } else { :wear(card) }
+      return if plan.is_pinned(card) { :unpin_to_wear(card) } else { :wear(card) }
     }
   }
 

@@ -103,8 +103,13 @@ test "of two pins that can't both stay, she has the later unpinned, and spares a
 
 test "she has a card unpinned before its garment goes underneath" {
   plan = with_pins(plan_of([job(:corset_on, :cleo, 0), job(:gloves_on, :ada, 2)]), Card.all)
-  expect advice_in_turn(plan)[..5]
-    == [:unpin(:corset_on), :wear(:corset_on), :unpin(:gloves_on), :wear(:gloves_on), :move(:ben)]
+  expect advice_in_turn(plan)[..5] == [
+    :unpin_to_wear(:corset_on),
+    :wear(:corset_on),
+    :unpin_to_wear(:gloves_on),
+    :wear(:gloves_on),
+    :move(:ben),
+  ]
 }
 
 test "she mends what's underneath and the sides before a pin that's misplaced" {
@@ -162,7 +167,7 @@ fn model_for_setup(plan: Plan) -> Advice? {
 
   for card in Card.all {
     if wanted.has(card.garment) and not plan.underneath.has(card.garment) {
-      return if plan.is_pinned(card) { :unpin(card) } else { :wear(card) }
+      return if plan.is_pinned(card) { :unpin_to_wear(card) } else { :wear(card) }
     }
   }
 

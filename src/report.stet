@@ -106,6 +106,10 @@ pub fn advice(plan: Plan, given: Advice) -> Text {
       "Stop wearing the {card.garment.title} underneath.",
       "No plan wins with the {card.garment.title} there, wherever the dressers stand.",
     )
+    :unpin_to_wear(card) => (
+      "Unpin {quoted(card)}.",
+      "No plan wins without the {card.garment.title} underneath, so this card has to leave the board.",
+    )
     :wear(card) => (
       "Wear the {card.garment.title} underneath.",
       "No plan wins without the {card.garment.title} there, wherever the dressers stand.",
