@@ -140,6 +140,21 @@ test "z undoes each change, and skips those that changed nothing" {
   expect player.app.plan == Plan(:dress)
 }
 
+test "z only lets go of a card that's held, and the next z undoes the last change" {
+  var player = Player()
+  for keys in ["a\rbz", "a{right}{right}z"] {
+    _ = player.press(keys)
+    expect player.app.mode is :choosing and player.app.plan.jobs == [job(:unstrap_helmet, :ada, 0)]
+  }
+
+  _ = player.press("z")
+  expect player.app.plan == Plan(:tech)
+  _ = player.press("a3z")
+  expect player.app.mode is :choosing and player.app.plan.station(:cleo) == :right
+  _ = player.press("z")
+  expect player.app.plan == Plan(:tech)
+}
+
 test "the planning screen has the board, what's underneath, and each card's needs" {
   var player = Player(:opening)
   player.solve()
