@@ -51,6 +51,10 @@ pub type App {
   claim is_safe_to_undo(@plan, @past)
   // A card never moves on the board, or leaves it, while it's pinned.
   claim every pub method except [next_night] { @plan.keeps_pinned_cards_of(old @plan) }
+  // Nothing is undone while a card is held.
+  claim every pub method except [next_night] {
+    if (old @mode) is :holding(_) { @past.size >= (old @past).size }
+  }
 
 pub fn App.new(night: Night) -> App { App { plan: Plan(night), is_reading_help: true } }
 
@@ -178,6 +182,13 @@ pub fn App.move_dresser(edit self, dresser: Dresser) {
 }
 
 pub fn App.undo(edit self) {
+  claim @mode is :choosing and @shelf == old @shelf
+  claim if (old @mode) is :holding(_) or (old @past).is_empty() {
+    @plan == old @plan and @past == old @past
+  } else {
+    @past + [@plan] == old @past
+  }
+
   @back_to_deck()
   if @past.pop() is some(earlier) { @plan = earlier }
 }

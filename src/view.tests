@@ -155,6 +155,31 @@ test "z only lets go of a card that's held, and the next z undoes the last chang
   expect player.app.plan == Plan(:tech)
 }
 
+// Plays at random, and calls `check` whenever that leaves a card held.
+fn at_each_held_card(night: Night, choices: [u8], check: fn(Player, Job)) {
+  var player = Player(night)
+  keys = ["a", "b", "l", "o", down, right, right, "\r", "\r", "3", "x", "w", ".", "z", "\t", "?"]
+  for choice in choices {
+    _ = player.press(keys[choice % keys.size])
+    if player.app.mode is :holding(held) { check(player, held) }
+  }
+}
+
+// Types the keys into a copy of the game, and returns that.
+fn Player.app_after(self, keys: Str) -> App {
+  var twin = Player { app: @app, session: ui.Session.new((80, 24)) }
+  _ = twin.press(keys)
+  twin.app
+}
+
+test "whenever a card is held, z does just what Esc does" (night: Night, choices: List<u8>) {
+  at_each_held_card(night, choices, (player, _) => {
+    undone = player.app_after("z")
+    expect undone.plan == player.app.plan
+    expect undone == if player.app.is_reading_help { player.app } else { player.app_after(escape) }
+  })
+}
+
 test "the planning screen has the board, what's underneath, and each card's needs" {
   var player = Player(:opening)
   player.solve()
