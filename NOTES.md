@@ -30,6 +30,7 @@
     and it names at least one.
 16. If moving one dresser would let a plan of just my pinned cards be finished, she never advises a
     move that wouldn't.
+17. While I hold a card, `z` changes no plan.
 
 ## Other rules
 The game's help page has the rules of the puzzle. These are the finer points.

@@ -15,7 +15,7 @@ Space to rehearse. You're told that Ada can't reach it from the front.
 | Key | Does |
 |-|-|
 | `a` to `u` except `q`, or the arrows and Enter | Picks up a card. The arrows move it, Enter puts it down, and Esc cancels |
-| `x`, `z` | Takes the selected card off the board, undoes a change |
+| `x`, `z` | Takes the selected card off the board, undoes a change. While a card is held, `z` only lets go of it |
 | `.` | Pins the selected card where it is, or unpins it |
 | `w` | Wears the selected card's garment underneath, or stops wearing it |
 | `1`, `2`, `3` | Moves a dresser to the actor's next side |
@@ -55,6 +55,10 @@ its own job and no other.
 - No card is on the board twice, and each is one of that night's. No two dressers share a place.
 - What's worn underneath fits under the uniform, within that night's limit of bulk. Nothing of the
   bride's shows as the actor leaves the stage.
+
+**Undo and Tab**
+- While a card is held, undo lets go of it, and changes no plan and no history. Otherwise it goes back
+  to the last plan in that night's history, if there is one.
 
 **Pins**
 - Any card on the board can be pinned or unpinned, and no other. That changes nothing else in the
@@ -148,7 +152,7 @@ the chain's jobs.
   from an empty board and from one with all twenty cards pinned.
 - Pins make no difference to the chain.
 - Enter takes her advice as one change, and the game's other keys put it away.
-- Undo, and that each night keeps its plan and its pins when you press Tab.
+- That each change goes into the history for undo, and that each night keeps its plan and its pins when you press Tab.
 - Space rehearses, `v` asks and `.` pins the selected card, and none does anything else to the plan,
   beyond putting down a card that's held.
 - The screens, the other keys and the wording of the reports, including which flaws are named and

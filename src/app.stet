@@ -181,6 +181,7 @@ pub fn App.move_dresser(edit self, dresser: Dresser) {
   @revise((edit plan) => plan.move_dresser(dresser))
 }
 
+// While a card is held, this only lets go of it.
 pub fn App.undo(edit self) {
   claim @mode is :choosing and @shelf == old @shelf
   claim if (old @mode) is :holding(_) or (old @past).is_empty() {
@@ -189,8 +190,9 @@ pub fn App.undo(edit self) {
     @past + [@plan] == old @past
   }
 
+  was_holding = @mode is :holding(_)
   @back_to_deck()
-  if @past.pop() is some(earlier) { @plan = earlier }
+  if not was_holding and @past.pop() is some(earlier) { @plan = earlier }
 }
 
 // Like a rehearsal, advice takes in a card that's held.
