@@ -233,6 +233,21 @@ test "Tab goes around the nights, and each keeps its plan, its undo and its star
   expect player.app.plan == Plan(:dress)
 }
 
+test "Tab puts down a card that's held, from the help page too, as one change" {
+  var player = Player()
+  _ = player.press("a{right}{right}{right}\t")
+  expect player.app.plan == Plan(:dress) and player.app.mode is :choosing
+  expect player.press("\t\t").contains("✓a")
+  expect player.app.plan.jobs == [job(:unstrap_helmet, :ada, 3)]
+
+  _ = player.press("a{left}?\t\t\t")
+  expect player.app.plan.jobs == [job(:unstrap_helmet, :ada, 2)]
+  _ = player.press("z")
+  expect player.app.plan.jobs == [job(:unstrap_helmet, :ada, 3)]
+  _ = player.press("z")
+  expect player.app.plan == Plan(:tech)
+}
+
 test "nothing runs until it's asked for, and a rehearsal leaves the plan alone" {
   var player = Player()
   _ = player.press("b\r")
