@@ -24,6 +24,11 @@ spec fn is_safe_to_undo(plan: Plan, past: [Plan]) -> Bool {
   every at, earlier in past { earlier.keeps_pinned_cards_of(past.get(at + 1) else plan) }
 }
 
+// A night's plan, whether that's the one on the screen or not.
+spec fn plan_for(night: Night, shown: Plan, shelf: Map<Night, Shelved>) -> Plan {
+  if night == shown.night { shown } else { shelf.get(night)?.plan else Plan(night) }
+}
+
 pub type App {
   pub readonly plan: Plan,
   pub readonly selected: Card = :unstrap_helmet,
@@ -54,6 +59,13 @@ pub type App {
   // Nothing is undone while a card is held.
   claim every pub method except [next_night] {
     if (old @mode) is :holding(_) { @past.size >= (old @past).size }
+  }
+  // A card that's held stays in hand or lands where it was seen, unless the player lets go of it.
+  claim every pub method except [back_to_deck, undo, pick_up, take_back, toggle_underneath] {
+    if (old @mode) is :holding(job) {
+      (@mode is :holding(held) and held.card == job.card)
+        or plan_for((old @plan).night, @plan, @shelf).jobs.has(job)
+    }
   }
 
 pub fn App.new(night: Night) -> App { App { plan: Plan(night), is_reading_help: true } }
@@ -268,6 +280,13 @@ pub fn App.leave_rehearsal(edit self) {
 pub fn App.next_night(edit self) {
   claim @plan.night != (old @plan).night and @playback is none
   claim @stars == old @stars and @helped == old @helped
+  claim every night: Night {
+    match old @mode {
+      :holding(job) if night == (old @plan).night =>
+        plan_for(night, @plan, @shelf).is_after_dealing(old @plan, job)
+      else => plan_for(night, @plan, @shelf) == plan_for(night, old @plan, old @shelf)
+    }
+  }
 
   night = Night.all[(Int(@plan.night) + 1) % Night.all.size]
   next = @shelf.swap_remove(night) else Shelved { plan: Plan(night), past: [] }

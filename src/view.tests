@@ -180,6 +180,14 @@ test "whenever a card is held, z does just what Esc does" (night: Night, choices
   })
 }
 
+test "whenever a card is held, Tab puts it down as Space does" (night: Night, choices: List<u8>) {
+  at_each_held_card(night, choices, (player, held) => {
+    expect player.app_after("\t\t\t").plan.jobs.has(held)
+    rehearse = if player.app.is_reading_help { "? " } else { " " }
+    expect player.app_after("\t") == player.app_after("{rehearse}\t")
+  })
+}
+
 test "the planning screen has the board, what's underneath, and each card's needs" {
   var player = Player(:opening)
   player.solve()
