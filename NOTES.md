@@ -30,7 +30,7 @@
     and it names at least one.
 16. If moving one dresser would let a plan of just my pinned cards be finished, she never advises a
     move that wouldn't.
-17. While I hold a card, `z` changes no plan.
+17. While I hold a card, `z` changes no plan, and Tab leaves the card where I saw it.
 
 ## Other rules
 The game's help page has the rules of the puzzle. These are the finer points.
@@ -56,6 +56,8 @@ The game's help page has the rules of the puzzle. These are the finer points.
 - Wearing a garment underneath takes its card off the board. Nothing fits underneath in the tech run.
 - A dresser who moves to a side that's taken swaps with whoever is there.
 - Rehearsing puts down a card that's held. Afterward, a conflict's card is selected.
+- Tab puts down a card that's held, even from the help page. That's one change, which `z` undoes on
+  that night.
 - A rehearsal plays at twice real speed, and stops at the entrance.
 - Every night is open from the start, and keeps its own plan, pins and undo. A star stays once it's
   won.

@@ -21,7 +21,7 @@ Space to rehearse. You're told that Ada can't reach it from the front.
 | `1`, `2`, `3` | Moves a dresser to the actor's next side |
 | `v` | Asks the wardrobe mistress for advice. Enter takes it, and Esc or any other of these keys puts it away |
 | Space | Rehearses, or goes back to the plan. ← and → step through the seconds, and Enter skips to the entrance |
-| Tab, `q` | Goes to the next night, quits. Plans aren't saved |
+| Tab, `q` | Puts down a card that's held and goes to the next night, quits. Plans aren't saved |
 
 ## Pins
 `.` puts down a card that's held, and then pins or unpins the selected card, which has to be on the
@@ -59,12 +59,14 @@ its own job and no other.
 **Undo and Tab**
 - While a card is held, undo lets go of it, and changes no plan and no history. Otherwise it goes back
   to the last plan in that night's history, if there is one.
+- Going to the next night puts down a card that's held, in the place where it was held. It makes no
+  other change to any night's plan.
 
 **Pins**
 - Any card on the board can be pinned or unpinned, and no other. That changes nothing else in the
   plan.
-- While a card is pinned, nothing that you do within a night moves it or takes it off the board, not
-  even undo or taking advice. That it stays pinned until you unpin it, or undo the pinning, is only
+- While a card is pinned, nothing that you do moves it or takes it off the board, not even undo, Tab
+  or taking advice. That it stays pinned until you unpin it, or undo the pinning, is only
   tested.
 - Pins make no difference to a rehearsal's verdict, its conflict or the outfit at any second.
 
@@ -152,7 +154,8 @@ the chain's jobs.
   from an empty board and from one with all twenty cards pinned.
 - Pins make no difference to the chain.
 - Enter takes her advice as one change, and the game's other keys put it away.
-- That each change goes into the history for undo, and that each night keeps its plan and its pins when you press Tab.
+- That each change goes into the history for undo, and that each night keeps its history when you
+  press Tab.
 - Space rehearses, `v` asks and `.` pins the selected card, and none does anything else to the plan,
   beyond putting down a card that's held.
 - The screens, the other keys and the wording of the reports, including which flaws are named and

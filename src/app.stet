@@ -277,9 +277,11 @@ pub fn App.leave_rehearsal(edit self) {
   if playback.culprits().last() is some(card) { @select(card) }
 }
 
+// Like a rehearsal, this first puts down a card that's held.
 pub fn App.next_night(edit self) {
   claim @plan.night != (old @plan).night and @playback is none
   claim @stars == old @stars and @helped == old @helped
+  claim plan_for((old @plan).night, @plan, @shelf).keeps_pinned_cards_of(old @plan)
   claim every night: Night {
     match old @mode {
       :holding(job) if night == (old @plan).night =>
@@ -288,6 +290,7 @@ pub fn App.next_night(edit self) {
     }
   }
 
+  @put_down()
   night = Night.all[(Int(@plan.night) + 1) % Night.all.size]
   next = @shelf.swap_remove(night) else Shelved { plan: Plan(night), past: [] }
   @shelf[@plan.night] = Shelved { plan: @plan, past: @past }
