@@ -1,13 +1,7 @@
 # Notes
 
 ## Open questions
-1. What should the wardrobe mistress say when the pins themselves rule out a win? That happens when
-   the pinned cards alone can't be finished, or when a garment that has to be worn underneath has its
-   card pinned. The ticket on pins has no advice that gets past those, and rules 9 and 13 both have
-   to hold. For now she tells me to unpin a card, and Enter only unpins it.
-2. If the pinned cards alone can't be finished, should she take off the unpinned ones first? Read to
-   the letter, the ticket would have her name every one of them, however well it's placed. For now
-   she asks for the unpinning first, so that I keep them.
+None.
 
 ## Rules that must always hold
 1. A garment never comes off while another covers it.
@@ -41,7 +35,8 @@ The game's help page has the rules of the puzzle. These are the finer points.
 - A job that can be done from any side takes up the side where its dresser stands.
 - A dresser keeps one side for the whole change.
 - Arms only tangle on the side where the jobs are, and not on their way past each other.
-- A garment is listed as "covered" when another layer lies over it, even if the figure shows some.
+- A garment is listed as "covered" when it's wholly covered, with another layer over every part of
+  the actor that it's on, even if the figure shows some.
 - The board runs to second 12. Cards may be piled on each other, and only a rehearsal objects.
 - Of several conflicts in one second, a job that can't be done comes before two that clash, and then
   the deck's order decides. Of several garments in a job's way, the outermost is named.
@@ -77,11 +72,13 @@ The game's help page has the rules of the puzzle. These are the finer points.
 - To find the card to take off, she goes through the unpinned cards by starting second and then in
   the deck's order, and names the first for which a plan of it, those before it and all the pinned
   cards can't be finished.
+- When the pins rule out a win, she advises unpinning before she takes off any unpinned card. Enter
+  only unpins the card.
 - To find the card to unpin, she goes through the pinned cards in the same order, and names the first
   for which a plan of just it and those before it can't be finished.
 - Of the deals that leave a plan that can be finished, she chooses the earliest second, then the
   first card in the deck, then the topmost row. She never deals "breeches off", and never pins.
 - Taking advice selects its card, which for a garment is the card that puts it on. The next card
   from the deck appears after one that she dealt, as it does after one of mine.
-- A card's key puts advice away even if that card isn't in tonight's deck. A key that the game never
-  uses leaves it showing.
+- The key of a card that isn't in tonight's deck says nothing, but does put advice away. A key that
+  the game never uses leaves advice showing.

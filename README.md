@@ -8,9 +8,12 @@ nights, each with more costume than the last.
     stet build
     tmp/main
 
-It needs a UTF-8 terminal of at least 80 by 24. It opens on the rules and the keys, and `?` brings
-them back. For a first try, press Enter to leave that page, `b` and Enter to deal "helmet off", and
-Space to rehearse. You're told that Ada can't reach it from the front.
+It needs a UTF-8 terminal of at least 80 by 24. The colors are meant for a dark background, and
+setting NO_COLOR, as in `NO_COLOR=1 tmp/main`, turns them off.
+
+It opens on the rules and the keys, and `?` brings them back. For a first try, press Enter to leave
+that page, `b` and Enter to deal "helmet off", and Space to rehearse. You're told that Ada can't
+reach it from the front.
 
 | Key | Does |
 |-|-|
@@ -21,7 +24,7 @@ Space to rehearse. You're told that Ada can't reach it from the front.
 | `1`, `2`, `3` | Moves a dresser to the actor's next side |
 | `v` | Asks the wardrobe mistress for advice. Enter takes it, and Esc or any other of these keys puts it away |
 | Space | Rehearses, or goes back to the plan. ← and → step through the seconds, and Enter skips to the entrance |
-| Tab, `q` | Puts down a card that's held and goes to the next night, quits. Plans aren't saved |
+| Tab, `q` | Puts down a card that's held and goes to the next night, quits. Nothing is saved |
 
 ## Pins
 `.` puts down a card that's held, and then pins or unpins the selected card, which has to be on the

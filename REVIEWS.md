@@ -1,4 +1,5 @@
 # Reviews
+The owner has settled questions 1 to 9 below. NOTES.md and README.md have the rules as they now are.
 
 ## 2027-01-07, of b788bb4
 No bug found.
