@@ -139,7 +139,6 @@ proof fn only_pins_count(plan: Plan, dresser: Dresser) {
     if finishes(winner, pinned) { finishes(winner, setup) }
   }
 
-  prove whole.has_setup_of(pinned) and pinned.builds_on(setup)
   prove every winner: Plan {
     winner.builds_on(pinned) == (winner.has_setup_of(whole) and winner.keeps_pinned_cards_of(whole))
   }

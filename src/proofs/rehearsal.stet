@@ -146,6 +146,7 @@ pub proof fn a_win_is_zipped_up(rehearsal: Rehearsal) {
   claim any job in rehearsal.plan.jobs { job.card == :zip_gown and job.end() <= 8 }
 
   prove rehearsal.outfit_after(cue).suits_bride(:gown)
+  prove not is_loose(rehearsal.plan, :gown, cue)  // The zip is the gown's only fastener.
 }
 
 // The opposite harm: a player who gets a whole bride ready in time is never told that they lost.
