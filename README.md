@@ -68,9 +68,9 @@ its own job and no other.
 **Pins**
 - Any card on the board can be pinned or unpinned, and no other. That changes nothing else in the
   plan.
-- While a card is pinned, nothing that you do moves it or takes it off the board, not even undo, Tab
-  or taking advice. That it stays pinned until you unpin it, or undo the pinning, is only
-  tested.
+- While a card is pinned, nothing that you do on its night moves it or takes it off the board, not
+  even undo, Tab or taking advice. That it stays pinned until you unpin it, or undo the pinning, is
+  only tested.
 - Pins make no difference to a rehearsal's verdict, its conflict or the outfit at any second.
 
 **The outfit**
@@ -99,7 +99,8 @@ its own job and no other.
 **NOT A BRIDE YET**
 - It has at least one flaw, and each is one that a card you haven't dealt would mend. That card is
   never "breeches off".
-- If a win needs a card that you haven't dealt, that card's garment is among the flaws.
+- Each of tonight's garments with a card that you haven't dealt is among the flaws, unless it's the
+  breeches or is worn underneath.
 
 **The chain**
 
