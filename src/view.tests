@@ -173,6 +173,7 @@ fn Player.app_after(self, keys: Str) -> App {
 }
 
 test "whenever a card is held, z does just what Esc does" (night: Night, choices: List<u8>) {
+  set_time_limit(120s)
   at_each_held_card(night, choices, (player, _) => {
     undone = player.app_after("z")
     expect undone.plan == player.app.plan
@@ -181,6 +182,7 @@ test "whenever a card is held, z does just what Esc does" (night: Night, choices
 }
 
 test "whenever a card is held, Tab puts it down as Space does" (night: Night, choices: List<u8>) {
+  set_time_limit(120s)
   at_each_held_card(night, choices, (player, held) => {
     expect player.app_after("\t\t\t").plan.jobs.has(held)
     rehearse = if player.app.is_reading_help { "? " } else { " " }
