@@ -1,82 +1,10 @@
-// A Session runs the view with no terminal.
 import ./nights { Night }
 import ./plan { Dresser, Job, Plan, Second, cue }
+import ./play/player { Player, down, escape, left, right, up }
 import ./rehearsal { Rehearsal }
 import ./report
-import ./samples { around_the_gown, job, solution_steps }
+import ./samples { around_the_gown, job }
 import ./words
-
-const up = "\x1b[A"
-const down = "\x1b[B"
-const right = "\x1b[C"
-const left = "\x1b[D"
-const escape = "\x1b"
-
-type Player { app: App, session: ui.Session }
-
-fn Player.new(night: Night = :tech) -> Player {
-  var player = Player { app: App(night), session: ui.Session.new((80, 24)) }
-  player.app.is_reading_help = false
-  player
-}
-
-// Types the keys, and returns what's then on the screen.
-fn Player.press(edit self, keys: Str = "") -> Text { @frame_after(keys).text() }
-
-fn Player.frame_after(edit self, keys: Str) -> tui.Frame {
-  @session.send_keys(keys)
-  edit app = @app
-  @session.render((edit provider) => with ui.View = edit provider { show(edit app) })
-}
-
-// The names of the cards on the board that are drawn in this color, in reading order.
-fn Player.cards_in(edit self, color: tui.Color) -> List<Text> {
-  rows = @frame_after("").runs()
-  rows[2..8].flat_map(row => row.filter_map(run => {
-    is_card = run.style.reverse and run.style.color == color and not run.text.is_blank()
-    if is_card { some("{run.text.trim()}") } else { none }
-  }))
-}
-
-fn Player.wait(edit self, half_seconds: Int) -> Text {
-  for _ in 0..half_seconds {
-    @session.advance(500ms)
-    _ = @press()
-  }
-
-  @press()
-}
-
-fn Player.events_but_quit(self) -> List<tui.Event> {
-  @session.active_events().filter(event => event is not :key(:char('q'), _))
-}
-
-// Picks a card up, takes it to the board's corner, and from there to its place.
-fn Player.deal(edit self, dealt: Job) {
-  rows = if dealt.card.hands == 2 {
-    Int(dealt.dresser)
-  } else {
-    Int(dealt.dresser) * 2 + Int(dealt.hand)
-  }
-
-  _ = @press("{words.face(dealt.card).key}{up.repeat(5)}{left.repeat(11)}")
-  _ = @press("{down.repeat(rows)}{right.repeat(dealt.start)}\r")
-}
-
-fn Player.solve(edit self) {
-  for change in solution_steps(@app.plan.night) {
-    match change {
-      :deal(dealt) => @deal(dealt)
-      :take_back(card) => _ = @press("{words.face(card).key}x")
-      :move(dresser) => _ = @press("{Int(dresser) + 1}")
-      :toggle(garment) => {
-        card = @app.plan.night.cards().first_where(card => card.garment == garment)
-          else panic("it has a card")
-        _ = @press("{words.face(card).key}w")
-      }
-    }
-  }
-}
 
 test "a card is picked up by its key, moved with the arrows and put down" {
   var player = Player()
@@ -163,13 +91,6 @@ fn at_each_held_card(night: Night, choices: [u8], check: fn(Player, Job)) {
     _ = player.press(keys[choice % keys.size])
     if player.app.mode is :holding(held) { check(player, held) }
   }
-}
-
-// Types the keys into a copy of the game, and returns that.
-fn Player.app_after(self, keys: Str) -> App {
-  var twin = Player { app: @app, session: ui.Session.new((80, 24)) }
-  _ = twin.press(keys)
-  twin.app
 }
 
 test "whenever a card is held, z does just what Esc does" (night: Night, choices: List<u8>) {
@@ -529,7 +450,7 @@ test "q works in a terminal that's too small, and still asks first" {
 }
 
 test "the game opens on its help, which ? brings back" {
-  var player = Player { app: App(:tech), session: ui.Session.new((80, 24)) }
+  var player = Player.of(App(:tech))
   page = player.press()
   expect page.contains("Show this page") and not page.contains("…")
   expect player.press("a\r").contains("Soldier off") and player.app.plan.jobs.is_empty()
