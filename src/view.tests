@@ -1,6 +1,7 @@
 import ./nights { Night }
 import ./plan { Dresser, Job, Plan, Second, cue }
 import ./play/player { Player, down, escape, left, right, up }
+import ./play/screens { advice_shown, garments_listed, jobs_moved_sooner, verdict_shown }
 import ./rehearsal { Rehearsal }
 import ./report
 import ./samples { around_the_gown, job }
@@ -256,25 +257,15 @@ test "a wig that's too early for the helmet isn't told to go sooner" {
     and not screen.contains("sooner")
 }
 
-// Reads each "could be 2s sooner" in the chain, as the job that following it would deal.
-fn advice_on(screen: Str, plan: Plan) -> List<Job> {
-  plan.jobs.filter_map(dealt => {
-    face = words.face(dealt.card)
-    after = try screen.cut_text("{face.key} {face.title.pad_end(16)} could be ").1
-    seconds = after.cut('s').0.to_int() else panic("the advice has a number")
-    Job { ..dealt, start: dealt.start - seconds }
-  })
-}
-
 test "a late plan is told which card to move, and how far" {
   var player = Player()
   player.solve()
   player.deal(job(:zip_gown, :cleo, 11))
   screen = player.press(" ")
-  expect advice_on(screen, player.app.plan) == [job(:zip_gown, :cleo, 6)]
+  expect jobs_moved_sooner(screen, player.app.plan) == [job(:zip_gown, :cleo, 6)]
 }
 
-test "a card that's moved as the screen advises meets no conflict" (
+test "a card that's moved as the chain suggests meets no conflict" (
   night: Night,
   moves: [(u8, Second); 2],
 ) {
@@ -284,9 +275,9 @@ test "a card that's moved as the screen advises meets no conflict" (
     jobs = player.app.plan.jobs
     player.deal(Job { ..jobs[choice % jobs.size], start })
     screen = player.press(" ")
-    for advised in advice_on(screen, player.app.plan) {
+    for sooner in jobs_moved_sooner(screen, player.app.plan) {
       var followed = copy player.app.plan
-      followed.deal(advised)
+      followed.deal(sooner)
       expect Rehearsal(followed).conflict is none
     }
 
@@ -341,14 +332,6 @@ test "each second lists all that's worn, and nothing else" {
     expect garments_listed(screen)
       == rehearsal.outfit_after(seconds).worn.reversed().map(garment => "{garment.title}")
   }
-}
-
-// Reads the list beside the figure, without notes such as "(covered)".
-fn garments_listed(screen: Str) -> List<Text> {
-  screen.lines()[11..23].filter_map(line => {
-    entry = line.pad_end(35).char_list()[14..35].map(char => "{char}").join("")
-    if entry.is_blank() { none } else { some("{entry.cut('(').0.trim()}") }
-  })
 }
 
 test "a star stays when the plan stops winning" {
@@ -559,8 +542,8 @@ test "her advice wins every night from the keyboard, and always fits on the scre
   var screen = player.press("s\ra\rjv")
   while not screen.contains("You're ready") {
     :advised(advice) = player.app.mode else panic("she has been asked")
-    shown = screen.lines()[20..23].join(" ")
-    expect shown.words().list() == report.advice(player.app.plan, advice).words().list()
+    expect advice_shown(screen).words().list()
+      == report.advice(player.app.plan, advice).words().list()
     screen = player.press("\rv")
   }
 
@@ -716,7 +699,7 @@ test "her advice works round a pin, and pins nothing" {
   player.deal(job(:unstrap_helmet, :ada, 3))
   player.deal(gown)
   expect player.press("v").contains(`Take "gown on" off the board.`)
-  expect player.press(".v").lines()[20..23].join("\n") == """
+  expect advice_shown(player.press(".v")) == """
     Wardrobe mistress: Take "unstrap helmet" off the board. It's marked ✗.
     While it, any cards before it and the pinned cards stay where they are, no way
     of dealing the rest makes a bride in 8 seconds without a conflict.
@@ -766,7 +749,7 @@ test "with no pin to keep, or no move that keeps them all, she moves the first d
 test "advice to unpin leaves the card on the board, and one z pins it again" {
   var player = Player()
   pinned = player.press("b.")
-  expect player.press("v").lines()[20..23].join("\n") == """
+  expect advice_shown(player.press("v")) == """
     Wardrobe mistress: Unpin "helmet off".
     While it and any pinned cards before it stay where they are, no way of dealing
     the rest makes a bride in 8 seconds without a conflict.
@@ -775,8 +758,6 @@ test "advice to unpin leaves the card on the board, and one z pins it again" {
   expect player.press("\r").contains("✓b helmet off")
   expect player.press("z") == pinned and player.app.helped.has(:tech)
 }
-
-fn advice_shown(screen: Str) -> Text { screen.lines()[20..23].join("\n").trim() }
 
 test "a card whose garment has to go underneath is unpinned for that reason" {
   var player = Player()
@@ -862,27 +843,24 @@ fn Player.deal_slowly(edit self) {
   }
 }
 
-// Reads the two lines under the board as one.
-fn verdict_on(screen: Str) -> Text { screen.lines()[8..10].join(" ").trim() }
-
 test "a slow plan that lacks a card is told what's wrong once every job has ended" {
   var player = Player()
   player.deal_slowly()
   entrance = player.press(" \r")
-  expect verdict_on(entrance) == "NOT A BRIDE YET. No conflicts, but even after 12s: no veil."
+  expect verdict_shown(entrance) == "NOT A BRIDE YET. No conflicts, but even after 12s: no veil."
   expect entrance.contains("THE ENTRANCE") and entrance.contains("coat (undone)")
-  expect verdict_on(player.press(" oxpx "))
+  expect verdict_shown(player.press(" oxpx "))
     == "NOT A BRIDE YET. No conflicts, but even after 9s: no gown, no veil."
 }
 
 test "the breeches are left out of NOT A BRIDE YET, but not out of LATE" {
   var player = Player()
-  expect verdict_on(player.press(" "))
+  expect verdict_shown(player.press(" "))
     == "NOT A BRIDE YET. No conflicts, but at the entrance: no gown, coat showing, sword belt showing, and 2 more."
 
   _ = player.press(" ")
   player.deal_slowly()
   player.deal(job(:veil_on, :ada, 11))
-  expect verdict_on(player.press(" "))
+  expect verdict_shown(player.press(" "))
     == "LATE by 4s. The change takes 12s. At the entrance: breeches showing, no gown, coat showing, and 1 more."
 }
