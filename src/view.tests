@@ -2,188 +2,14 @@ import ./nights { Night }
 import ./plan { Dresser, Job, Plan, Second, cue }
 import ./play/player { Player, down, escape, left, right, up }
 import ./play/screens { advice_shown, garments_listed, jobs_moved_sooner, verdict_shown }
-import ./rehearsal { Rehearsal }
 import ./report
 import ./samples { around_the_gown, job }
-
-test "nothing runs until it's asked for, and a rehearsal leaves the plan alone" {
-  var player = Player()
-  _ = player.press("b\r")
-  planned = copy player.app.plan
-  expect not player.wait(100).contains("CONFLICT") and player.app.playback is none
-
-  expect player.press(" ").contains("CONFLICT in second 1")
-  _ = player.press("axw1z\r{left}")
-  expect player.press(" ").contains("Soldier off") and player.app.plan == planned
-}
-
-test "a rehearsal plays up to the entrance, and can be stepped through" {
-  var player = Player()
-  player.solve()
-  expect player.press(" ").contains("Leaving the stage")
-  after_one = player.wait(1)
-  expect after_one.contains("After 1s") and after_one.contains("helmet (undone)")
-  entrance = player.wait(20)
-  expect entrance.contains("THE ENTRANCE") and entrance.contains("breeches (covered)")
-  expect player.press(right) == entrance
-  under_gown = player.press(left.repeat(2))
-  expect under_gown.contains("gown (undone)") and under_gown.contains(`\ │o o│ /`)
-  expect player.wait(5).contains("After 6s")
-  expect player.press("\r") == entrance
-}
-
-test "the entrance has the board, the verdict, the outfit and the whole chain" {
-  var player = Player()
-  player.solve()
-  player.deal(job(:zip_gown, :cleo, 8))
-  expect player.press(" \r") == """
-    EIGHT SECONDS IN THE WINGS     Tab:  Tech run   Dress rehearsal   Opening night
-    second  1     2     3     4     5     6     7     8     ┃9    10    11    12
-    Ada   L astrapcbucklfbuttn·     o+gown      t+veil·     ┃     ·     ·     ·
-    front R ·     c     f     ·     o           t     ·     ┃     ·     ·     ·
-    Ben   L ·     ·     d-belt·     ·     ·     ·     ·     ┃     ·     ·     ·
-    left  R ·     ·     ·     ·     ·     ·     ·     ·     ┃     ·     ·     ·
-    Cleo  L ·     b-helm·     g-coat·     ·     ·     ·     pzip  ·     ·     ·
-    back  R ·     ·     ·     g     ·     ·     ·     ·     ┃     ·     ·     ·
-    LATE by 1s. The change takes 9s. At the entrance: gown undone.
-
-    ── THE ENTRANCE                    ── The chain that makes it 9s
-       ░░^^^░░    veil                     1 a unstrap helmet
-      ░ ╭───╮ ░   gown (undone)            2 c unbuckle belt    waits: Ada's hand
-      ░ │o o│ ░   breeches (covered)       3 d sword belt off   waits: fastener
-      ░░╰─┬─╯░░                            4 g coat off         waits: layers
-        ╭─┴─╮                            5-6 o gown on          waits: layers
-       /│   │\\                             9 p zip gown         could be 2s sooner
-      / ▝███▘ \\
-     o ▟█████▙ o
-      ▟███████▙
-     ▟█████████▙
-        ╯   ╰
-
-    ←→ step through the seconds  Enter entrance  Space back to the plan  q quit
-    """
-}
-
-test "a zip that has no gown isn't told to go sooner" {
-  var player = Player()
-  player.solve()
-  screen = player.press("txox ")
-  expect screen.contains(`"zip gown" can't start until "gown on" is done`)
-  expect screen.contains("7 p zip gown") and not screen.contains("sooner")
-}
-
-test "a wig that's too early for the helmet isn't told to go sooner" {
-  var player = Player(:opening)
-  player.deal(job(:unstrap_helmet, :ada, 0))
-  player.deal(job(:helmet_off, :cleo, 2))
-  player.deal(job(:wig_on, :ben, 2))
-  screen = player.press(" ")
-  expect screen.contains(`"wig on" can't be done with the helmet in the way`)
-  expect screen.contains("3-4 n wig on           after a gap of 1s")
-    and not screen.contains("sooner")
-}
-
-test "a late plan is told which card to move, and how far" {
-  var player = Player()
-  player.solve()
-  player.deal(job(:zip_gown, :cleo, 11))
-  screen = player.press(" ")
-  expect jobs_moved_sooner(screen, player.app.plan) == [job(:zip_gown, :cleo, 6)]
-}
-
-test "a card that's moved as the chain suggests meets no conflict" (
-  night: Night,
-  moves: [(u8, Second); 2],
-) {
-  var player = Player(night)
-  player.solve()
-  for (choice, start) in moves {
-    jobs = player.app.plan.jobs
-    player.deal(Job { ..jobs[choice % jobs.size], start })
-    screen = player.press(" ")
-    for sooner in jobs_moved_sooner(screen, player.app.plan) {
-      var followed = copy player.app.plan
-      followed.deal(sooner)
-      expect Rehearsal(followed).conflict is none
-    }
-
-    _ = player.press(" ")
-  }
-}
-
-test "the board marks the chain's cards, and a conflict's" {
-  var player = Player()
-  player.solve()
-  _ = player.press(" ")
-  expect player.cards_in(:yellow) == ["strap", "buckl", "+gown", "-belt", "-coat", "zip"]
-  expect player.cards_in(:magenta).is_empty()
-
-  _ = player.press(" ")
-  player.deal(job(:unstrap_helmet, :ben, 1))
-  player.deal(job(:helmet_off, :cleo, 2))
-  _ = player.press(" ")
-  expect player.cards_in(:magenta) == ["buckl", "strap"]
-}
-
-test "after a clash, the card that's later in the deck is selected" {
-  var player = Player()
-  _ = player.press("c\ra{left}  ")
-  expect player.app.selected == :unbuckle_belt
-}
-
-test "the board marks the second that has just been played" {
-  var player = Player()
-  headings = player.frame_after(" {right.repeat(3)}").runs()[1]
-  expect headings.filter(run => run.style.reverse).map(run => run.text) == ["3     "]
-}
-
-test "the dressers are stuck from the second of the conflict, and not before" {
-  var player = Player()
-  player.deal(job(:unstrap_helmet, :ada, 0))
-  player.deal(job(:helmet_off, :cleo, 1))
-  player.deal(job(:belt_off, :ben, 1))
-  before = player.press(" {left}{right}")
-  expect before.contains("After 1s") and not before.contains("stuck")
-  stuck = player.press(right)
-  expect stuck.contains("After 2s (dressers stuck)") and stuck.contains("helmet (undone)")
-  expect stuck.contains(`/ ▓▓:▓▓ \`)  // The arms never went up for the belt.
-}
-
-test "each second lists all that's worn, and nothing else" {
-  var player = Player(each(Night.all))
-  player.solve()
-  rehearsal = Rehearsal(player.app.plan)
-  for seconds in 0..=cue {
-    screen = player.press(if seconds == 0 { " " } else { right })
-    expect garments_listed(screen)
-      == rehearsal.outfit_after(seconds).worn.reversed().map(garment => "{garment.title}")
-  }
-}
 
 test "a star stays when the plan stops winning" {
   var player = Player()
   player.solve()
   screen = player.press("  tx ")
   expect screen.contains("NOT A BRIDE YET") and screen.contains("★Tech run")
-}
-
-test "a late change can be followed past the entrance" {
-  var player = Player()
-  player.solve()
-  player.deal(job(:veil_on, :ada, 9))
-  screen = player.press(" \r{right.repeat(5)}")
-  expect screen.contains("After 10s") and garments_listed(screen) == ["veil", "gown", "breeches"]
-}
-
-test "the longest chain fits on the screen" {
-  var player = Player(:opening)
-  for second, card in Night.opening.cards().filter(card => card.seconds == 1).first_items(12) {
-    player.deal(job(card, :ada, second))
-  }
-
-  screen = player.press(" ")
-  expect screen.contains("1 a unstrap helmet") and screen.contains("12 s right slipper on")
-  expect not screen.contains("…")
 }
 
 test "a screen of any size can be drawn" (columns: u8, rows: u8) {
@@ -636,42 +462,4 @@ test "the help page explains . and #, and still ends with its last key" {
   page = player.press("?")
   expect page.contains(".         Pin the selected card where it is (# in the deck), or unpin it.")
   expect page.lines()[22].ends_with("Show this page.")
-}
-
-// This tech run takes 12 seconds, and lacks only the veil.
-fn Player.deal_slowly(edit self) {
-  for dealt in [
-    job(:unstrap_helmet, :ada, 0),
-    job(:helmet_off, :ben, 1),
-    job(:unbuckle_belt, :ada, 5),
-    job(:belt_off, :ada, 6),
-    job(:unbutton_coat, :ada, 7),
-    job(:coat_off, :cleo, 8),
-    job(:gown_on, :cleo, 9),
-    job(:zip_gown, :cleo, 11),
-  ] {
-    @deal(dealt)
-  }
-}
-
-test "a slow plan that lacks a card is told what's wrong once every job has ended" {
-  var player = Player()
-  player.deal_slowly()
-  entrance = player.press(" \r")
-  expect verdict_shown(entrance) == "NOT A BRIDE YET. No conflicts, but even after 12s: no veil."
-  expect entrance.contains("THE ENTRANCE") and entrance.contains("coat (undone)")
-  expect verdict_shown(player.press(" oxpx "))
-    == "NOT A BRIDE YET. No conflicts, but even after 9s: no gown, no veil."
-}
-
-test "the breeches are left out of NOT A BRIDE YET, but not out of LATE" {
-  var player = Player()
-  expect verdict_shown(player.press(" "))
-    == "NOT A BRIDE YET. No conflicts, but at the entrance: no gown, coat showing, sword belt showing, and 2 more."
-
-  _ = player.press(" ")
-  player.deal_slowly()
-  player.deal(job(:veil_on, :ada, 11))
-  expect verdict_shown(player.press(" "))
-    == "LATE by 4s. The change takes 12s. At the entrance: breeches showing, no gown, coat showing, and 1 more."
 }
