@@ -176,4 +176,5 @@ the chain's jobs.
 | app, playback | The state of the game |
 | words, report | Names and sentences |
 | view, planning, watching, help, board, figure | The screens and their keys |
+| play/ | Tests that play from the keyboard, with a file for each part of the game |
 | samples.tests | A solution to each night (spoilers) |

@@ -2,7 +2,7 @@
 //
 // It loses the first night, and then wins it. Then it wins opening night on advice alone, from an
 // empty board and again with every card pinned, and times each answer. Whole screens are tested in
-// src/view.tests.
+// src/play/.
 import exec
 import net
 import settings
