@@ -1,7 +1,7 @@
 // Her advice on a plan that has pins.
 import ../plan { Dresser }
 import ../samples { around_the_gown, job }
-import ./player { Player, right }
+import ./player { Player, down, right }
 import ./screens { advice_shown }
 
 test "her advice works round a pin, and pins nothing" {
@@ -55,6 +55,17 @@ test "with no pin to keep, or no move that keeps them all, she moves the first d
   player.deal(job(:zip_gown, :ben, 7))
   expect player.press(".v").contains("Move Ada to the front.")
   expect player.press("\rv").contains(`Unpin "helmet off".`)
+}
+
+test "she sees to the corset first, and whom she then moves depends on my pin" {
+  var player = Player()
+  _ = player.press("\t1312")
+  expect Dresser.all.map(dresser => player.app.plan.station(dresser)) == [:back, :left, :right]
+  expect player.press("b{down}{down}{right}.").contains("#b helmet off")
+  expect player.app.plan.jobs == [job(:helmet_off, :ben, 1)]
+  expect player.press("v").contains("Wear the corset underneath.")
+  expect player.press("\rv").contains("Move Cleo to the front.")
+  expect player.press("b.v").contains("Move Ben to the front.")
 }
 
 test "advice to unpin leaves the card on the board, and one z pins it again" {

@@ -56,6 +56,14 @@ test "w wears the selected garment underneath, or says why not" {
   expect player.press("w").contains("(bulk 0 of 2)")
 }
 
+test "a refusal outlasts another night's card, the help page and a rehearsal, but not an arrow" {
+  var player = Player()
+  refusal = "That card isn't on the board, so it can't be pinned."
+  for keys in [".", "e", "??", "  "] { expect player.press(keys).contains(refusal) }
+  screen = player.press(down)
+  expect screen.contains("helmet off: 1s, one hand") and not screen.contains(refusal)
+}
+
 test "the planning screen has the board, what's underneath, and each card's needs" {
   var player = Player(:opening)
   player.solve()

@@ -42,6 +42,36 @@ test "a held card takes part in the rehearsal, and a conflict's card is then sel
   expect player.app.selected == :helmet_off
 }
 
+test "a card stays held while a dresser moves, and each is then undone in turn" {
+  var player = Player()
+  _ = player.press("a{right}{right}3")
+  expect player.app.plan.station(:cleo) == :right
+  expect player.app.mode == :holding(job(:unstrap_helmet, :ada, 2))
+  _ = player.press("\rz")
+  expect player.app.plan.jobs.is_empty() and player.app.plan.station(:cleo) == :right
+  _ = player.press("z")
+  expect player.app.plan.station(:cleo) == :back
+}
+
+test "a card stays held through another night's card, the help page and the quit dialog" {
+  var player = Player()
+  for keys in ["a\rb{right}", "e", "?{escape}", "qn"] {
+    expect player.press(keys).contains("Enter put it down")
+    expect player.app.mode == :holding(job(:helmet_off, :ada, 2))
+  }
+}
+
+test "w lets go of a held card even if it's refused, and x takes the card off the board" {
+  var player = Player()
+  dealt = [job(:unstrap_helmet, :ada, 0)]
+  expect player.press("a\ra{right}{right}w").contains("That can't be hidden under the uniform.")
+  expect player.app.mode is :choosing and player.app.plan.jobs == dealt
+  _ = player.press("a{right}{right}x")
+  expect player.app.mode is :choosing and player.app.plan.jobs.is_empty()
+  _ = player.press("z")
+  expect player.app.plan.jobs == dealt
+}
+
 // Plays at random, and calls `check` whenever that leaves a card held. The tests below draw several
 // more screens at each such moment, so a long game can outlast the usual limit on a slow machine.
 fn at_each_held_card(night: Night, choices: [u8], check: fn(Player, Job)) {

@@ -1,10 +1,10 @@
 // Watching a rehearsal: starting it, stepping through its seconds and leaving it.
 import ../nights { Night }
-import ../plan { cue }
+import ../plan { Plan, cue }
 import ../rehearsal { Rehearsal }
 import ../samples { job }
 import ./player { Player, left, right }
-import ./screens { garments_listed }
+import ./screens { garments_listed, verdict_shown }
 
 test "nothing runs until it's asked for, and a rehearsal leaves the plan alone" {
   var player = Player()
@@ -81,6 +81,18 @@ test "a late change can be followed past the entrance" {
   player.deal(job(:veil_on, :ada, 9))
   screen = player.press(" \r{right.repeat(5)}")
   expect screen.contains("After 10s") and garments_listed(screen) == ["veil", "gown", "breeches"]
+}
+
+test "a rehearsal runs to its last job and outlasts the help page, and Tab closes both" {
+  var player = Player()
+  expect verdict_shown(player.press("a{right.repeat(11)}\r \r"))
+    == "NOT A BRIDE YET. No conflicts, but even after 12s: no gown, coat showing, sword belt showing, and 2 more."
+  end = player.press(right.repeat(6))
+  expect end.contains("After 12s") and end.contains("helmet (undone)")
+  expect player.press("? ") == end
+  expect player.press("?\t").contains("Soldier off") and player.app.plan == Plan(:dress)
+  expect player.press("\t\t").contains("Soldier off") and player.app.plan.night == :tech
+  expect player.app.plan.jobs == [job(:unstrap_helmet, :ada, 11)]
 }
 
 test "the board marks the second that has just been played" {

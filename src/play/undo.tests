@@ -1,6 +1,7 @@
 // Undo, and the work that each night keeps while Tab goes to another.
 import ../plan { Plan }
-import ./player { Player }
+import ../samples { job }
+import ./player { Player, right }
 
 test "z undoes each change, and skips those that changed nothing" {
   var player = Player(:dress)
@@ -26,4 +27,14 @@ test "Tab goes around the nights, and each keeps its plan, its undo and its star
   expect player.app.plan.jobs.size == 1
   _ = player.press("z")
   expect player.app.plan == Plan(:dress)
+}
+
+test "the next card appears after one that was undone, but Tab goes back to the start" {
+  var player = Player()
+  _ = player.press("a{right.repeat(3)}\rzb")
+  expect player.app.mode == :holding(job(:helmet_off, :ada, 4))
+  _ = player.press("\r\t\t\t")
+  expect player.app.selected == :unstrap_helmet
+  _ = player.press("d")
+  expect player.app.mode == :holding(job(:belt_off, :ada, 0))
 }
