@@ -173,7 +173,7 @@ the chain's jobs.
 | plan, conflicts, rehearsal, chain | The rules |
 | proofs/ | Lemmas about rehearsals, flaws, the chain, what has to be worn underneath, and the search |
 | search, advice | Whether a plan can be finished, and the next step toward a win |
-| app, playback | The state of the game |
+| app, work, playback | The state of the game |
 | words, report | Names and sentences |
 | view, planning, watching, help, board, figure | The screens and their keys |
 | play/ | Tests that play from the keyboard, with a file for each part of the game |

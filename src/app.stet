@@ -6,6 +6,7 @@ import ./nights { Night }
 import ./plan { Dresser, Hand, Job, Plan, Refusal, board_seconds }
 import ./playback { Playback }
 import ./wardrobe { Role }
+import ./work { Work }
 
 pub type Direction = up | down | left | right
 
@@ -15,23 +16,13 @@ pub type Mode = choosing | holding(Job) | advised(Advice)
 // A win earns a hollow star if the wardrobe mistress has helped with that night.
 pub type Star = full | hollow
 
-// A night's work, while another night is on the screen.
-type Shelved { plan: Plan, past: List<Plan> }
-  claim is_safe_to_undo(@plan, @past)
-
-// Going back through these plans, one at a time, never disturbs a pinned card.
-spec fn is_safe_to_undo(plan: Plan, past: [Plan]) -> Bool {
-  every at, earlier in past { earlier.keeps_pinned_cards_of(past.get(at + 1) else plan) }
-}
-
-// A night's plan, whether that's the one on the screen or not.
-spec fn plan_for(night: Night, shown: Plan, shelf: Map<Night, Shelved>) -> Plan {
-  if night == shown.night { shown } else { shelf.get(night)?.plan else Plan(night) }
-}
+// The card that's selected when a night comes on the screen. It's in every night's deck.
+const first_card = Card.unstrap_helmet
 
 pub type App {
-  pub readonly plan: Plan,
-  pub readonly selected: Card = :unstrap_helmet,
+  // The night that's on the screen.
+  pub readonly night: Night,
+  pub readonly selected: Card = first_card,
   pub readonly mode: Mode = :choosing,
   // Why the last thing that the player tried wasn't done.
   pub readonly refusal: Refusal? = none,
@@ -44,35 +35,45 @@ pub type App {
   pub is_reading_help: Bool = false,
   pub is_confirming_quit: Bool = false,
   last_dealt: Job? = none,
-  // Earlier plans, oldest first, for undo.
-  past: List<Plan> = [],
-  shelf: Map<Night, Shelved> = Map(),
+  // One for each night, in order.
+  work: [Work; 3] = [Work(:tech), Work(:dress), Work(:opening)],
 }
-  claim every night, shelved in @shelf { shelved.plan.night == night }
+  claim every night: Night { @work[Int(night)].plan.night == night }
   // A card that's held can always be put down.
-  claim if @mode is :holding(job) { @plan.accepts(job) and not @plan.is_pinned(job.card) }
+  claim if @mode is :holding(job) {
+    spec plan = @work[Int(@night)].plan
+    plan.accepts(job) and not plan.is_pinned(job.card)
+  }
   // Advice is never left over from another plan.
-  claim if @mode is :advised(advice) { advice == advise(@plan) }
-  claim is_safe_to_undo(@plan, @past)
+  claim if @mode is :advised(advice) { advice == advise(@work[Int(@night)].plan) }
   // A card never moves on the board, or leaves it, while it's pinned.
-  claim every pub method except [next_night] { @plan.keeps_pinned_cards_of(old @plan) }
+  claim every pub method {
+    every at, after in @work { after.plan.keeps_pinned_cards_of((old @work)[at].plan) }
+  }
   // Nothing is undone while a card is held.
-  claim every pub method except [next_night] {
-    if (old @mode) is :holding(_) { @past.size >= (old @past).size }
+  claim every pub method {
+    if (old @mode) is :holding(_) {
+      every at, after in @work { after.past.size >= (old @work)[at].past.size }
+    }
   }
   // A card that's held stays in hand or lands where it was seen, unless the player lets go of it.
   claim every pub method except [back_to_deck, undo, pick_up, take_back, toggle_underneath] {
     if (old @mode) is :holding(job) {
       (@mode is :holding(held) and held.card == job.card)
-        or plan_for((old @plan).night, @plan, @shelf).jobs.has(job)
+        or @work[Int(old @night)].plan.jobs.has(job)
     }
   }
 
-pub fn App.new(night: Night) -> App { App { plan: Plan(night), is_reading_help: true } }
+pub fn App.new(night: Night) -> App { App { night, is_reading_help: true } }
+
+fn App.work_for(self, night: Night) -> read Work { @work[Int(night)] }
+
+// The plan that's on the screen.
+pub fn App.plan(self) -> read Plan { @work_for(@night).plan }
 
 // One of the deck's two columns.
 pub fn App.pile(self, role: Role) -> List<Card> {
-  @plan.night.cards().filter(card => card.garment.role == role)
+  @night.cards().filter(card => card.garment.role == role)
 }
 
 fn App.select(edit self, card: Card) {
@@ -128,15 +129,15 @@ pub fn App.move(edit self, direction: Direction) {
 
 // A card from the deck appears just after the last one that was dealt.
 pub fn App.pick_up(edit self, card: Card) {
-  require @plan.night.includes(card.garment)
+  require @night.includes(card.garment)
 
   @select(card)
   @mode = :choosing
-  if @plan.underneath.has(card.garment) { @refusal = :already_worn }
-  if @plan.is_pinned(card) { @refusal = :pinned(card) }
+  if @plan().underneath.has(card.garment) { @refusal = :already_worn }
+  if @plan().is_pinned(card) { @refusal = :pinned(card) }
   if @refusal is not none { return }
 
-  @mode = :holding(@plan.job_for(card) else match @last_dealt {
+  @mode = :holding(@plan().job_for(card) else match @last_dealt {
     some(last) => nearest_place(card, lane(last.dresser, last.hand), last.end())
     none => nearest_place(card, 0, 0)
   })
@@ -146,14 +147,14 @@ pub fn App.pick_up(edit self, card: Card) {
 fn App.revise(edit self, change: fn(edit Plan) fails Refusal) {
   proved require @mode is not :advised(_)
 
-  var revised = copy @plan
+  var revised = copy @plan()
   change(edit revised) catch refusal {
     @refusal = refusal
     return
   }
 
   @refusal = none
-  if revised != @plan { @past.push(replace(edit @plan, revised)) }
+  @work[Int(@night)].revise(revised)
 }
 
 pub fn App.put_down(edit self) {
@@ -195,40 +196,42 @@ pub fn App.move_dresser(edit self, dresser: Dresser) {
 
 // While a card is held, this only lets go of it.
 pub fn App.undo(edit self) {
-  claim @mode is :choosing and @shelf == old @shelf
-  claim if (old @mode) is :holding(_) or (old @past).is_empty() {
-    @plan == old @plan and @past == old @past
-  } else {
-    @past + [@plan] == old @past
+  claim @mode is :choosing and @night == old @night
+  claim every night: Night {
+    spec (before, after) = ((old self).work_for(night), @work_for(night))
+    if night != @night or (old @mode) is :holding(_) or before.past.is_empty() {
+      after == before
+    } else {
+      after.past + [after.plan] == before.past
+    }
   }
 
   was_holding = @mode is :holding(_)
   @back_to_deck()
-  if not was_holding and @past.pop() is some(earlier) { @plan = earlier }
+  if not was_holding { @work[Int(@night)].undo() }
 }
 
 // Like a rehearsal, advice takes in a card that's held.
 pub fn App.ask(edit self) {
   claim match old @mode {
-    :choosing | :advised(_) => @plan == old @plan
-    :holding(job) => @plan.is_after_dealing(old @plan, job)
+    :choosing | :advised(_) => @plan() == (old self).plan()
+    :holding(job) => @plan().is_after_dealing((old self).plan(), job)
   }
 
   claim (@playback is none) == ((old @playback) is none) and @stars == old @stars
   claim @mode is :advised(given) and every night: Night {
-    @helped.has(night)
-      == ((old @helped).has(night) or (night == @plan.night and given is not :ready))
+    @helped.has(night) == ((old @helped).has(night) or (night == @night and given is not :ready))
   }
 
   @put_down()
-  advice = advise(@plan)
-  if advice is not :ready { @helped.add(@plan.night) }
+  advice = advise(@plan())
+  if advice is not :ready { @helped.add(@night) }
   @refusal = none
   @mode = :advised(advice)
 }
 
 pub fn App.take_advice(edit self) {
-  claim if (old @mode) is :advised(given) { @plan == given.applied_to(old @plan) }
+  claim if (old @mode) is :advised(given) { @plan() == given.applied_to((old self).plan()) }
 
   :advised(advice) = @mode else return
   @mode = :choosing
@@ -243,19 +246,19 @@ pub fn App.put_advice_away(edit self) {
 
 // Any rehearsal that's on the screen is of the plan as it is now.
 pub spec fn App.is_up_to_date(self) -> Bool {
-  if @playback is some(shown) { shown.rehearsal.plan == @plan }
+  if @playback is some(shown) { shown.rehearsal.plan == @plan() }
 }
 
 // A card that's held is put down first, since the player sees it on the board.
 pub fn App.rehearse(edit self) {
   claim match old @mode {
-    :choosing | :advised(_) => @plan == old @plan
-    :holding(job) => @plan.is_after_dealing(old @plan, job)
+    :choosing | :advised(_) => @plan() == (old self).plan()
+    :holding(job) => @plan().is_after_dealing((old self).plan(), job)
   }
 
-  claim @playback is some(shown) and shown.rehearsal.plan == @plan and every night: Night {
+  claim @playback is some(shown) and shown.rehearsal.plan == @plan() and every night: Night {
     @stars.get(night) == match (old @stars).get(night) {
-      none if night == @plan.night and shown.rehearsal.verdict() is :on_cue =>
+      none if night == @night and shown.rehearsal.verdict() is :on_cue =>
         some(if (old @helped).has(night) { Star.hollow } else { Star.full })
       else => (old @stars).get(night)
     }
@@ -263,9 +266,9 @@ pub fn App.rehearse(edit self) {
 
   @put_advice_away()
   @put_down()
-  playback = Playback(@plan)
-  if playback.rehearsal.verdict() is :on_cue and not @stars.has(@plan.night) {
-    @stars[@plan.night] = if @helped.has(@plan.night) { :hollow } else { :full }
+  playback = Playback(@plan())
+  if playback.rehearsal.verdict() is :on_cue and not @stars.has(@night) {
+    @stars[@night] = if @helped.has(@night) { :hollow } else { :full }
   }
 
   @playback = playback
@@ -279,25 +282,26 @@ pub fn App.leave_rehearsal(edit self) {
 
 // Like a rehearsal, this first puts down a card that's held.
 pub fn App.next_night(edit self) {
-  claim @plan.night != (old @plan).night and @playback is none
+  claim @night != old @night and @playback is none
   claim @stars == old @stars and @helped == old @helped
-  claim plan_for((old @plan).night, @plan, @shelf).keeps_pinned_cards_of(old @plan)
   claim every night: Night {
     match old @mode {
-      :holding(job) if night == (old @plan).night =>
-        plan_for(night, @plan, @shelf).is_after_dealing(old @plan, job)
-      else => plan_for(night, @plan, @shelf) == plan_for(night, old @plan, old @shelf)
+      :holding(job) if night == old @night =>
+        @work_for(night).plan.is_after_dealing((old self).plan(), job)
+      else => @work_for(night).plan == (old self).work_for(night).plan
     }
   }
 
+  @put_advice_away()
   @put_down()
-  night = Night.all[(Int(@plan.night) + 1) % Night.all.size]
-  next = @shelf.swap_remove(night) else Shelved { plan: Plan(night), past: [] }
-  @shelf[@plan.night] = Shelved { plan: @plan, past: @past }
-  self = App { plan: next.plan, past: next.past, stars: @stars, helped: @helped, shelf: @shelf }
+  @night = Night.all[(Int(@night) + 1) % Night.all.size]
+
+  // A night always opens on its planning screen, at the top of the deck and the board's corner.
+  @is_reading_help = false
+  @playback = none
+  @select(first_card)
+  @last_dealt = none
 }
 
 // Plans aren't saved, so this is whether quitting would lose any cards that were dealt.
-pub fn App.has_work(self) -> Bool {
-  not @plan.jobs.is_empty() or @shelf.any((_, shelved) => not shelved.plan.jobs.is_empty())
-}
+pub fn App.has_work(self) -> Bool { @work.any(work => not work.plan.jobs.is_empty()) }

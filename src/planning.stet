@@ -20,24 +20,24 @@ pub fn show(app: App) {
   held = if app.mode is :holding(job) { some(job) } else { none }
   advice = if app.mode is :advised(given) { some(given) } else { none }
   board.show(
-    app.plan,
+    app.plan(),
     card => if card == app.selected { :yellow } else { board.role_color(card) },
     held,
     advice: advice,
   )
-  ui.label(underneath_line(app.plan), style: Style { color: :green })
+  ui.label(underneath_line(app.plan()), style: Style { color: :green })
   ui.row(height: :fixed(deck_height), () => {
     pile(app, :soldier, "Soldier off")
     pile(app, :bride, "Bride on")
-    figure.show(exit_outfit(app.plan), app.selected.pose else :down)
+    figure.show(exit_outfit(app.plan()), app.selected.pose else :down)
   })
 
   if advice is some(given) {
-    ui.text(report.advice(app.plan, given), style: Style { color: :green, bold: true })
+    ui.text(report.advice(app.plan(), given), style: Style { color: :green, bold: true })
   } else if app.refusal is some(reason) {
     ui.text(words.refusal(reason), style: Style { color: :magenta, bold: true })
   } else {
-    ui.text(words.card_details(app.selected, app.plan.night))
+    ui.text(words.card_details(app.selected, app.night))
   }
 }
 
@@ -57,7 +57,7 @@ fn pile(app: App, role: Role, heading: Str) {
   ui.column(width: :fixed(pile_width), () => {
     ui.label("── {heading} {"─".repeat(pile_width - heading.size - 5)}", style: Style { dim: true })
     for card in app.pile(role) {
-      mark = card_mark(app.plan, card)
+      mark = card_mark(app.plan(), card)
       style = if card == app.selected {
         Style { color: :yellow, reverse: true }
       } else {
@@ -112,7 +112,7 @@ pub fn handle_keys(edit app: App) {
 
   for card in Card.all {
     if not ui.is_pressed(:char(words.face(card).key)) { continue }
-    if app.plan.night.includes(card.garment) { app.pick_up(card) } else { app.put_advice_away() }
+    if app.night.includes(card.garment) { app.pick_up(card) } else { app.put_advice_away() }
   }
 
   if ui.is_pressed(:enter) {

@@ -20,8 +20,8 @@ pub fn show(edit app: App) {
   claim if (old app).playback is none and app.playback is not none { App.rehearse called }
 
   // No key changes the plan during a rehearsal, though Tab goes to another night's.
-  claim if (old app).playback is not none and app.plan.night == (old app).plan.night {
-    app.plan == (old app).plan
+  claim if (old app).playback is not none and app.night == (old app).night {
+    app.plan() == (old app).plan()
   }
 
   claim if (old app).is_up_to_date() { app.is_up_to_date() }
@@ -109,7 +109,7 @@ fn title_bar(app: App) {
     ui.spacer()
     ui.label("Tab:", style: Style { color: :cyan })
     for night in Night.all {
-      is_tonight = night == app.plan.night
+      is_tonight = night == app.night
       star = match app.stars.get(night) {
         some(:full) => "★"
         some(:hollow) => "☆"

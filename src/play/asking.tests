@@ -13,7 +13,7 @@ test "v gives advice, and Esc puts it away" {
   before = player.press()
   expect player.press("v").contains(`Deal "unstrap helmet" to Ada's left hand in second 1.`)
   expect player.wait(5).contains(mistress) and player.app.playback is none
-  expect player.press(escape) == before and player.app.plan == Plan(:tech)
+  expect player.press(escape) == before and player.app.plan() == Plan(:tech)
 }
 
 test "v does nothing on the help page or in a rehearsal" {
@@ -25,9 +25,9 @@ test "v does nothing on the help page or in a rehearsal" {
 test "asking puts down a card that's held, and Tab leaves the advice behind" {
   var player = Player()
   expect player.press("bv").contains(`Take "helmet off" off the board.`)
-  expect not player.press("\t").contains(mistress) and player.app.plan == Plan(:dress)
+  expect not player.press("\t").contains(mistress) and player.app.plan() == Plan(:dress)
   expect not player.press("\t\t").contains(mistress)
-  expect player.app.plan.jobs == [job(:helmet_off, :ada, 0)]
+  expect player.app.plan().jobs == [job(:helmet_off, :ada, 0)]
 }
 
 test "every other key puts advice away, and then does what it would have done" {
@@ -37,14 +37,14 @@ test "every other key puts advice away, and then does what it would have done" {
   event = each(plain.session.active_events().filter(event => event is not :key(:enter, _)))
   asked.session.send_event(event)
   plain.session.send_event(event)
-  expect asked.press() == plain.press() and asked.app.plan == plain.app.plan
+  expect asked.press() == plain.press() and asked.app.plan() == plain.app.plan()
   expect (asked.app.mode is :advised(_)) == (event is :key(:char('v'), _))
 }
 
 test "Enter takes advice and selects its card, and the next card appears after it" {
   var player = Player()
   expect not player.press("v\rv\r").contains(mistress)
-  expect player.app.plan.jobs == [job(:unstrap_helmet, :ada, 0), job(:helmet_off, :ben, 1)]
+  expect player.app.plan().jobs == [job(:unstrap_helmet, :ada, 0), job(:helmet_off, :ben, 1)]
   expect player.app.selected == :helmet_off and player.app.mode is :choosing
   _ = player.press("d")
   expect player.app.mode == :holding(job(:belt_off, :ben, 2))
@@ -56,7 +56,7 @@ test "once the plan is ready, Enter only puts the advice away" {
   expect player.press("v").contains("You're ready. Rehearse it!")
   expect player.press("\r") == dealt
   _ = player.press("z")
-  expect player.app.plan.jobs.size == 8
+  expect player.app.plan().jobs.size == 8
 }
 
 test "advice mends opening night's setup, and one z undoes the move" {
@@ -66,19 +66,19 @@ test "advice mends opening night's setup, and one z undoes the move" {
   expect player.press("\rv").contains("Wear the corset underneath.")
   expect player.press("\rv").contains("Wear the gloves underneath.")
   expect player.press("\rv").contains("Move Ben to the right.")
-  before = copy player.app.plan
+  before = copy player.app.plan()
   _ = player.press("\r")
-  expect Dresser.all.map(dresser => player.app.plan.station(dresser)) == [:front, :right, :back]
+  expect Dresser.all.map(dresser => player.app.plan().station(dresser)) == [:front, :right, :back]
   expect player.app.selected == :gloves_on
   _ = player.press("z")
-  expect player.app.plan == before
+  expect player.app.plan() == before
   expect before.station(:ben) == :left and before.underneath == [:corset, :gloves]
 }
 
 test "one z brings back the card of a garment that she had me wear" {
   var player = Player(:dress)
   dealt = player.press("k\r")
-  expect player.press("v\r").contains("≈k") and player.app.plan.jobs.is_empty()
+  expect player.press("v\r").contains("≈k") and player.app.plan().jobs.is_empty()
   expect player.press("z") == dealt
 }
 
@@ -88,7 +88,7 @@ test "her advice wins every night from the keyboard, and always fits on the scre
   while not screen.contains("You're ready") {
     :advised(advice) = player.app.mode else panic("she has been asked")
     expect advice_shown(screen).words().list()
-      == report.advice(player.app.plan, advice).words().list()
+      == report.advice(player.app.plan(), advice).words().list()
     screen = player.press("\rv")
   }
 

@@ -17,7 +17,7 @@ test "her advice works round a pin, and pins nothing" {
     """
 
   screen = player.press("\r{"v\r".repeat(8)}")
-  expect Set.of(player.app.plan.jobs) == Set.of(around_the_gown() + [gown])
+  expect Set.of(player.app.plan().jobs) == Set.of(around_the_gown() + [gown])
   expect screen.contains("#o gown on") and screen.count("#") == 1
   won = player.press(" ")
   expect won.contains("ON CUE! The bride is ready in 7s") and won.contains("☆Tech run")
@@ -26,7 +26,7 @@ test "her advice works round a pin, and pins nothing" {
 test "she moves the dresser whose move keeps my pin" {
   var player = Player()
   _ = player.press("2231")
-  expect Dresser.all.map(dresser => player.app.plan.station(dresser)) == [:left, :right, :back]
+  expect Dresser.all.map(dresser => player.app.plan().station(dresser)) == [:left, :right, :back]
   expect player.press("b{right}.v").contains("Move Ben to the front.")
 
   _ = player.press("\r")
@@ -60,9 +60,9 @@ test "with no pin to keep, or no move that keeps them all, she moves the first d
 test "she sees to the corset first, and whom she then moves depends on my pin" {
   var player = Player()
   _ = player.press("\t1312")
-  expect Dresser.all.map(dresser => player.app.plan.station(dresser)) == [:back, :left, :right]
+  expect Dresser.all.map(dresser => player.app.plan().station(dresser)) == [:back, :left, :right]
   expect player.press("b{down}{down}{right}.").contains("#b helmet off")
-  expect player.app.plan.jobs == [job(:helmet_off, :ben, 1)]
+  expect player.app.plan().jobs == [job(:helmet_off, :ben, 1)]
   expect player.press("v").contains("Wear the corset underneath.")
   expect player.press("\rv").contains("Move Cleo to the front.")
   expect player.press("b.v").contains("Move Ben to the front.")
@@ -88,7 +88,7 @@ test "a card whose garment has to go underneath is unpinned for that reason" {
     No plan wins without the corset underneath, so this card has to leave the board.
     """
 
-  expect player.press("\r").contains("✓k corset on") and player.app.plan.underneath.is_empty()
+  expect player.press("\r").contains("✓k corset on") and player.app.plan().underneath.is_empty()
 
   expect player.press("\tm.v").contains("Wear the corset underneath.")
   expect advice_shown(player.press("\rv")) == """

@@ -36,7 +36,7 @@ test "a late plan is told which card to move, and how far" {
   player.solve()
   player.deal(job(:zip_gown, :cleo, 11))
   screen = player.press(" ")
-  expect jobs_moved_sooner(screen, player.app.plan) == [job(:zip_gown, :cleo, 6)]
+  expect jobs_moved_sooner(screen, player.app.plan()) == [job(:zip_gown, :cleo, 6)]
 }
 
 test "a zip that has no gown isn't told to go sooner" {
@@ -65,11 +65,11 @@ test "a card that's moved as the chain suggests meets no conflict" (
   var player = Player(night)
   player.solve()
   for (choice, start) in moves {
-    jobs = player.app.plan.jobs
+    jobs = player.app.plan().jobs
     player.deal(Job { ..jobs[choice % jobs.size], start })
     screen = player.press(" ")
-    for sooner in jobs_moved_sooner(screen, player.app.plan) {
-      var followed = copy player.app.plan
+    for sooner in jobs_moved_sooner(screen, player.app.plan()) {
+      var followed = copy player.app.plan()
       followed.deal(sooner)
       expect Rehearsal(followed).conflict is none
     }

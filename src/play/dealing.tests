@@ -7,31 +7,31 @@ import ./player { Player, down, escape, left, right, up }
 test "a card is picked up by its key, moved with the arrows and put down" {
   var player = Player()
   _ = player.press("b{down}{down}{down}{right}")
-  expect player.app.plan.jobs.is_empty()
+  expect player.app.plan().jobs.is_empty()
   expect player.press("\r").contains("left  R ·     b-helm")
-  expect player.app.plan.jobs == [job(:helmet_off, :ben, 1, :right)]
+  expect player.app.plan().jobs == [job(:helmet_off, :ben, 1, :right)]
 }
 
 test "a card can be chosen with the arrows, and the next one appears after it" {
   var player = Player()
   _ = player.press("{right}\r\r{up}\r\r")
-  expect player.app.plan.jobs == [job(:gown_on, :ada, 0), job(:veil_on, :ada, 2)]
+  expect player.app.plan().jobs == [job(:gown_on, :ada, 0), job(:veil_on, :ada, 2)]
 }
 
 test "a held card stops at the board's edges, and a two-handed one moves a dresser at a time" {
   var player = Player()
   _ = player.press("o{up}{left}{down}\r")
-  expect player.app.plan.jobs == [job(:gown_on, :ben, 0)]
+  expect player.app.plan().jobs == [job(:gown_on, :ben, 0)]
   _ = player.press("o{down.repeat(9)}{right.repeat(20)}\r")
-  expect player.app.plan.jobs == [job(:gown_on, :cleo, 10)]
+  expect player.app.plan().jobs == [job(:gown_on, :cleo, 10)]
 }
 
 test "Esc leaves a card where it was, and x takes it back" {
   var player = Player()
   _ = player.press("a\ra{right}{escape}")
-  expect player.app.plan.jobs == [job(:unstrap_helmet, :ada, 0)]
+  expect player.app.plan().jobs == [job(:unstrap_helmet, :ada, 0)]
   _ = player.press("x")
-  expect player.app.plan.jobs.is_empty()
+  expect player.app.plan().jobs.is_empty()
 }
 
 test "cards that lie on each other are listed, as many as fit" {
@@ -44,7 +44,7 @@ test "cards that lie on each other are listed, as many as fit" {
 test "a digit moves a dresser" {
   var player = Player()
   expect player.press("3").contains("right R")
-  expect player.app.plan.station(:cleo) == :right
+  expect player.app.plan().station(:cleo) == :right
 }
 
 test "w wears the selected garment underneath, or says why not" {
@@ -97,7 +97,7 @@ test "the planning screen has the board, what's underneath, and each card's need
 
 test "every card's details fit on the screen" {
   var player = Player(:opening)
-  card = each(player.app.plan.night.cards())
+  card = each(player.app.night.cards())
   screen = player.press("{words.face(card).key}")
   expect not screen.contains("…") and screen.contains("Enter put it down")
 }

@@ -7,7 +7,7 @@ test "the game opens on its help, which ? brings back" {
   var player = Player.of(App(:tech))
   page = player.press()
   expect page.contains("Show this page") and not page.contains("…")
-  expect player.press("a\r").contains("Soldier off") and player.app.plan.jobs.is_empty()
+  expect player.press("a\r").contains("Soldier off") and player.app.plan().jobs.is_empty()
   expect player.press("?") == page
 }
 

@@ -57,13 +57,13 @@ pub fn Player.deal(edit self, dealt: Job) {
 }
 
 pub fn Player.solve(edit self) {
-  for change in solution_steps(@app.plan.night) {
+  for change in solution_steps(@app.night) {
     match change {
       :deal(dealt) => @deal(dealt)
       :take_back(card) => _ = @press("{words.face(card).key}x")
       :move(dresser) => _ = @press("{Int(dresser) + 1}")
       :toggle(garment) => {
-        card = @app.plan.night.cards().first_where(card => card.garment == garment)
+        card = @app.night.cards().first_where(card => card.garment == garment)
           else panic("it has a card")
         _ = @press("{words.face(card).key}w")
       }

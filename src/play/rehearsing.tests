@@ -9,12 +9,12 @@ import ./screens { garments_listed, verdict_shown }
 test "nothing runs until it's asked for, and a rehearsal leaves the plan alone" {
   var player = Player()
   _ = player.press("b\r")
-  planned = copy player.app.plan
+  planned = copy player.app.plan()
   expect not player.wait(100).contains("CONFLICT") and player.app.playback is none
 
   expect player.press(" ").contains("CONFLICT in second 1")
   _ = player.press("axw1z\r{left}")
-  expect player.press(" ").contains("Soldier off") and player.app.plan == planned
+  expect player.press(" ").contains("Soldier off") and player.app.plan() == planned
 }
 
 test "a rehearsal plays up to the entrance, and can be stepped through" {
@@ -67,7 +67,7 @@ test "the entrance has the board, the verdict, the outfit and the whole chain" {
 test "each second lists all that's worn, and nothing else" {
   var player = Player(each(Night.all))
   player.solve()
-  rehearsal = Rehearsal(player.app.plan)
+  rehearsal = Rehearsal(player.app.plan())
   for seconds in 0..=cue {
     screen = player.press(if seconds == 0 { " " } else { right })
     expect garments_listed(screen)
@@ -90,9 +90,9 @@ test "a rehearsal runs to its last job and outlasts the help page, and Tab close
   end = player.press(right.repeat(6))
   expect end.contains("After 12s") and end.contains("helmet (undone)")
   expect player.press("? ") == end
-  expect player.press("?\t").contains("Soldier off") and player.app.plan == Plan(:dress)
-  expect player.press("\t\t").contains("Soldier off") and player.app.plan.night == :tech
-  expect player.app.plan.jobs == [job(:unstrap_helmet, :ada, 11)]
+  expect player.press("?\t").contains("Soldier off") and player.app.plan() == Plan(:dress)
+  expect player.press("\t\t").contains("Soldier off") and player.app.night == :tech
+  expect player.app.plan().jobs == [job(:unstrap_helmet, :ada, 11)]
 }
 
 test "the board marks the second that has just been played" {

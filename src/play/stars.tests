@@ -19,7 +19,7 @@ test "a win that she dealt earns a hollow star, but only by a rehearsal" {
 test "hearing \"ready\" costs nothing, a full star stays, and advice counts though it's not taken" {
   var player = Player(), helped = Player()
   _ = helped.press("v\r".repeat(9))
-  for dealt in helped.app.plan.jobs { player.deal(dealt) }
+  for dealt in helped.app.plan().jobs { player.deal(dealt) }
   expect player.press("v").contains("You're ready")
   expect player.press(" ").contains("★Tech run")
   again = player.press(" txv\r ")

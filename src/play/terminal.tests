@@ -41,13 +41,13 @@ test "the game is as it was left, whatever happens while the terminal is too sma
     _ = player.press()
   }
 
-  (screen, plan, events) = (player.press(), copy player.app.plan, player.events_but_quit())
+  (screen, plan, events) = (player.press(), copy player.app.plan(), player.events_but_quit())
   player.session.resize(if is_narrow { (79, 24) } else { (80, 23) })
   for choice in unseen { player.session.send_event(events[choice % events.size]) }
   expect player.press().contains("Please make the terminal")
   _ = player.wait(2)
   player.session.resize((80, 24))
-  expect player.press() == screen and player.app.plan == plan
+  expect player.press() == screen and player.app.plan() == plan
 }
 
 test "a rehearsal pauses while the terminal is too small, and then plays on" {
