@@ -173,6 +173,7 @@ the chain's jobs.
 | plan, conflicts, rehearsal, chain | The rules |
 | proofs/ | Lemmas about rehearsals, flaws, the chain, what has to be worn underneath, and the search |
 | search, advice | Whether a plan can be finished, and the next step toward a win |
+| commands | What a key can ask for, and what each does to a held card |
 | app, work, playback | The state of the game |
 | words, report | Names and sentences |
 | view, planning, watching, help, board, figure | The screens and their keys |

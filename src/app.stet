@@ -2,13 +2,12 @@
 // screen or the keys.
 import ./advice { Advice, advise }
 import ./cards { Card }
+import ./commands { Command, Direction, HeldCard }
 import ./nights { Night }
 import ./plan { Dresser, Hand, Job, Plan, Refusal, board_seconds }
 import ./playback { Playback }
 import ./wardrobe { Role }
 import ./work { Work }
-
-pub type Direction = up | down | left | right
 
 // A card that's held stays where it was in the plan until it's put down.
 pub type Mode = choosing | holding(Job) | advised(Advice)
@@ -32,8 +31,8 @@ pub type App {
   pub readonly stars: Map<Night, Star> = Map(),
   // The nights for which any advice but "ready" has been given.
   pub readonly helped: Set<Night> = Set(),
-  pub is_reading_help: Bool = false,
-  pub is_confirming_quit: Bool = false,
+  pub readonly is_reading_help: Bool = false,
+  pub readonly is_confirming_quit: Bool = false,
   last_dealt: Job? = none,
   // One for each night, in order.
   work: [Work; 3] = [Work(:tech), Work(:dress), Work(:opening)],
@@ -56,13 +55,6 @@ pub type App {
       every at, after in @work { after.past.size >= (old @work)[at].past.size }
     }
   }
-  // A card that's held stays in hand or lands where it was seen, unless the player lets go of it.
-  claim every pub method except [back_to_deck, undo, pick_up, take_back, toggle_underneath] {
-    if (old @mode) is :holding(job) {
-      (@mode is :holding(held) and held.card == job.card)
-        or @work[Int(old @night)].plan.jobs.has(job)
-    }
-  }
 
 pub fn App.new(night: Night) -> App { App { night, is_reading_help: true } }
 
@@ -74,6 +66,102 @@ pub fn App.plan(self) -> read Plan { @work_for(@night).plan }
 // One of the deck's two columns.
 pub fn App.pile(self, role: Role) -> List<Card> {
   @night.cards().filter(card => card.garment.role == role)
+}
+
+// Any rehearsal that's on the screen is of the plan as it is now.
+pub spec fn App.is_up_to_date(self) -> Bool {
+  if @playback is some(shown) { shown.rehearsal.plan == @plan() }
+}
+
+// Every key comes through here, but for those that step through a rehearsal.
+pub fn App.perform(edit self, command: Command) {
+  claim (@night != old @night) == (command is :next_night)
+  claim (@mode is :advised(_)) == (command is :ask)
+
+  // A card that's held stays in hand or lands where it was seen, unless the player lets go of it.
+  claim if (old @mode) is :holding(job) {
+    command is :cancel | :undo | :pick_up(_) | :take_back | :toggle_underneath
+      or (@mode is :holding(held) and held.card == job.card)
+      or @work_for(old @night).plan.jobs.has(job)
+  }
+
+  // These put down a card that's held, and make no other change to any night's plan.
+  claim if command is :ask | :rehearse | :next_night {
+    every night: Night {
+      spec (before, after) = ((old self).work_for(night).plan, @work_for(night).plan)
+      match old @mode {
+        :holding(job) if night == old @night => after.is_after_dealing(before, job)
+        else => after == before
+      }
+    }
+  }
+
+  // Undo goes back one plan on tonight's board, unless it has a card to let go of.
+  claim if command is :undo {
+    @mode is :choosing and every night: Night {
+      spec (before, after) = ((old self).work_for(night), @work_for(night))
+      if night != @night or (old @mode) is :holding(_) or before.past.is_empty() {
+        after == before
+      } else {
+        after.past + [after.plan] == before.past
+      }
+    }
+  }
+
+  claim if command is :take_advice and (old @mode) is :advised(given) {
+    @plan() == given.applied_to((old self).plan())
+  }
+
+  (earlier_mode, card) = (@mode, @selected)
+  @settle_mode(command.held_card())
+  match command {
+    :move(direction) => @move(direction)
+    :pick_up(chosen) => @pick_up(chosen)
+    :absent_card | :put_down => {}
+    :cancel => @refusal = none
+    :take_back => @revise((edit plan) => plan.take_back(card))
+    :toggle_underneath => @revise((edit plan) => plan.toggle_underneath(card.garment))
+    :toggle_pin => @revise((edit plan) => plan.toggle_pin(card))
+    :move_dresser(dresser) => @revise((edit plan) => plan.move_dresser(dresser))
+    :undo => if earlier_mode is not :holding(_) { @undo() }
+    :ask => @ask()
+    :take_advice => if earlier_mode is :advised(advice) { @take_advice(advice) }
+    :rehearse => @rehearse()
+    :leave_rehearsal => @leave_rehearsal()
+    :next_night => @next_night()
+    :toggle_help => @is_reading_help = not @is_reading_help
+    :ask_to_quit => @is_confirming_quit = @has_work()
+    :keep_playing => @is_confirming_quit = false
+  }
+}
+
+// Puts advice away, and keeps, puts down or lets go of a card that's held.
+fn App.settle_mode(edit self, held_card: HeldCard) {
+  claim identical((@stars, @helped, @playback), old (@stars, @helped, @playback))
+
+  match (@mode, held_card) {
+    (:choosing, _) | (:holding(_), :kept) => {}
+    (:advised(_), _) | (:holding(_), :let_go) => @mode = :choosing
+    (:holding(job), :put_down) => {
+      @mode = :choosing
+      @revise((edit plan) => plan.deal(job))
+      @last_dealt = job
+    }
+  }
+}
+
+// Every change to the plan goes through here, so that it can be undone.
+fn App.revise(edit self, change: fn(edit Plan) fails Refusal) {
+  proved require @mode is not :advised(_)
+
+  var revised = copy @plan()
+  change(edit revised) catch refusal {
+    @refusal = refusal
+    return
+  }
+
+  @refusal = none
+  @work[Int(@night)].revise(revised)
 }
 
 fn App.select(edit self, card: Card) {
@@ -118,8 +206,7 @@ fn nudged(job: Job, direction: Direction) -> Job {
   }
 }
 
-pub fn App.move(edit self, direction: Direction) {
-  @put_advice_away()
+fn App.move(edit self, direction: Direction) {
   if @mode is :holding(job) {
     @mode = :holding(nudged(job, direction))
   } else {
@@ -128,11 +215,10 @@ pub fn App.move(edit self, direction: Direction) {
 }
 
 // A card from the deck appears just after the last one that was dealt.
-pub fn App.pick_up(edit self, card: Card) {
+fn App.pick_up(edit self, card: Card) {
   require @night.includes(card.garment)
 
   @select(card)
-  @mode = :choosing
   if @plan().underneath.has(card.garment) { @refusal = :already_worn }
   if @plan().is_pinned(card) { @refusal = :pinned(card) }
   if @refusal is not none { return }
@@ -143,119 +229,34 @@ pub fn App.pick_up(edit self, card: Card) {
   })
 }
 
-// Every change to the plan goes through here, so that it can be undone.
-fn App.revise(edit self, change: fn(edit Plan) fails Refusal) {
-  proved require @mode is not :advised(_)
-
-  var revised = copy @plan()
-  change(edit revised) catch refusal {
-    @refusal = refusal
-    return
-  }
+fn App.undo(edit self) {
+  proved require @mode is :choosing
 
   @refusal = none
-  @work[Int(@night)].revise(revised)
+  @work[Int(@night)].undo()
 }
 
-pub fn App.put_down(edit self) {
-  :holding(job) = @mode else return
-  @mode = :choosing
-  @revise((edit plan) => plan.deal(job))
-  @last_dealt = job
-}
-
-pub fn App.back_to_deck(edit self) {
-  @mode = :choosing
-  @refusal = none
-}
-
-pub fn App.take_back(edit self) {
-  card = @selected
-  @mode = :choosing
-  @revise((edit plan) => plan.take_back(card))
-}
-
-pub fn App.toggle_underneath(edit self) {
-  garment = @selected.garment
-  @mode = :choosing
-  @revise((edit plan) => plan.toggle_underneath(garment))
-}
-
-pub fn App.toggle_pin(edit self) {
-  card = @selected
-  @put_advice_away()
-  @put_down()
-  prove @mode is :choosing
-  @revise((edit plan) => plan.toggle_pin(card))
-}
-
-pub fn App.move_dresser(edit self, dresser: Dresser) {
-  @put_advice_away()
-  @revise((edit plan) => plan.move_dresser(dresser))
-}
-
-// While a card is held, this only lets go of it.
-pub fn App.undo(edit self) {
-  claim @mode is :choosing and @night == old @night
-  claim every night: Night {
-    spec (before, after) = ((old self).work_for(night), @work_for(night))
-    if night != @night or (old @mode) is :holding(_) or before.past.is_empty() {
-      after == before
-    } else {
-      after.past + [after.plan] == before.past
-    }
-  }
-
-  was_holding = @mode is :holding(_)
-  @back_to_deck()
-  if not was_holding { @work[Int(@night)].undo() }
-}
-
-// Like a rehearsal, advice takes in a card that's held.
-pub fn App.ask(edit self) {
-  claim match old @mode {
-    :choosing | :advised(_) => @plan() == (old self).plan()
-    :holding(job) => @plan().is_after_dealing((old self).plan(), job)
-  }
-
+fn App.ask(edit self) {
   claim (@playback is none) == ((old @playback) is none) and @stars == old @stars
   claim @mode is :advised(given) and every night: Night {
     @helped.has(night) == ((old @helped).has(night) or (night == @night and given is not :ready))
   }
 
-  @put_down()
   advice = advise(@plan())
   if advice is not :ready { @helped.add(@night) }
   @refusal = none
   @mode = :advised(advice)
 }
 
-pub fn App.take_advice(edit self) {
-  claim if (old @mode) is :advised(given) { @plan() == given.applied_to((old self).plan()) }
+fn App.take_advice(edit self, advice: Advice) {
+  proved require @mode is :choosing, advice == advise(@plan())
 
-  :advised(advice) = @mode else return
-  @mode = :choosing
   @revise((edit plan) => plan = advice.applied_to(plan))
   if advice.card() is some(card) { @select(card) }
   if advice is :deal(job) { @last_dealt = job }
 }
 
-pub fn App.put_advice_away(edit self) {
-  if @mode is :advised(_) { @mode = :choosing }
-}
-
-// Any rehearsal that's on the screen is of the plan as it is now.
-pub spec fn App.is_up_to_date(self) -> Bool {
-  if @playback is some(shown) { shown.rehearsal.plan == @plan() }
-}
-
-// A card that's held is put down first, since the player sees it on the board.
-pub fn App.rehearse(edit self) {
-  claim match old @mode {
-    :choosing | :advised(_) => @plan() == (old self).plan()
-    :holding(job) => @plan().is_after_dealing((old self).plan(), job)
-  }
-
+fn App.rehearse(edit self) {
   claim @playback is some(shown) and shown.rehearsal.plan == @plan() and every night: Night {
     @stars.get(night) == match (old @stars).get(night) {
       none if night == @night and shown.rehearsal.verdict() is :on_cue =>
@@ -264,8 +265,6 @@ pub fn App.rehearse(edit self) {
     }
   }
 
-  @put_advice_away()
-  @put_down()
   playback = Playback(@plan())
   if playback.rehearsal.verdict() is :on_cue and not @stars.has(@night) {
     @stars[@night] = if @helped.has(@night) { :hollow } else { :full }
@@ -275,25 +274,16 @@ pub fn App.rehearse(edit self) {
 }
 
 // After a conflict, its card is selected, ready to be moved.
-pub fn App.leave_rehearsal(edit self) {
+fn App.leave_rehearsal(edit self) {
   playback = @playback.take() else return
   if playback.culprits().last() is some(card) { @select(card) }
 }
 
-// Like a rehearsal, this first puts down a card that's held.
-pub fn App.next_night(edit self) {
-  claim @night != old @night and @playback is none
-  claim @stars == old @stars and @helped == old @helped
-  claim every night: Night {
-    match old @mode {
-      :holding(job) if night == old @night =>
-        @work_for(night).plan.is_after_dealing((old self).plan(), job)
-      else => @work_for(night).plan == (old self).work_for(night).plan
-    }
-  }
+fn App.next_night(edit self) {
+  proved require @mode is :choosing
 
-  @put_advice_away()
-  @put_down()
+  claim @playback is none and @stars == old @stars and @helped == old @helped
+
   @night = Night.all[(Int(@night) + 1) % Night.all.size]
 
   // A night always opens on its planning screen, at the top of the deck and the board's corner.
@@ -304,4 +294,4 @@ pub fn App.next_night(edit self) {
 }
 
 // Plans aren't saved, so this is whether quitting would lose any cards that were dealt.
-pub fn App.has_work(self) -> Bool { @work.any(work => not work.plan.jobs.is_empty()) }
+fn App.has_work(self) -> Bool { @work.any(work => not work.plan.jobs.is_empty()) }

@@ -1,9 +1,10 @@
 // The screen on which a plan is made, and its keys.
 import extra/term_ui as ui
 import extra/tui { Style }
-import ./app { App, Direction }
+import ./app { App }
 import ./board
 import ./cards { Card }
+import ./commands { Command, Direction }
 import ./figure
 import ./plan { Dresser, Plan }
 import ./rehearsal { exit_outfit }
@@ -105,35 +106,35 @@ table arrow(direction: Direction) -> tui.Key {
   :right => :right
 }
 
-pub fn handle_keys(edit app: App) {
+// Returns what the key that has just been pressed asks for, if it's one of this screen's.
+pub fn pressed_command(app: App) -> Command? {
   for direction in Direction.all {
-    if ui.is_pressed(arrow(direction)) { app.move(direction) }
+    if ui.is_pressed(arrow(direction)) { return :move(direction) }
   }
 
   for card in Card.all {
     if not ui.is_pressed(:char(words.face(card).key)) { continue }
-    if app.night.includes(card.garment) { app.pick_up(card) } else { app.put_advice_away() }
+    return if app.night.includes(card.garment) { :pick_up(card) } else { :absent_card }
   }
 
   if ui.is_pressed(:enter) {
-    match app.mode {
-      :choosing => app.pick_up(app.selected)
-      :holding(_) => app.put_down()
-      :advised(_) => app.take_advice()
+    return match app.mode {
+      :choosing => :pick_up(app.selected)
+      :holding(_) => :put_down
+      :advised(_) => :take_advice
     }
   }
 
   for dresser in Dresser.all {
-    if ui.is_pressed(:char(['1', '2', '3'][Int(dresser)])) { app.move_dresser(dresser) }
+    if ui.is_pressed(:char(['1', '2', '3'][Int(dresser)])) { return :move_dresser(dresser) }
   }
 
-  if ui.is_pressed(:char('v')) { app.ask() }
-  if ui.is_pressed(:char('w')) { app.toggle_underneath() }
-  if ui.is_pressed(:char('.')) { app.toggle_pin() }
-  if ui.is_pressed(:char('z')) { app.undo() }
-  if ui.is_pressed(:escape) { app.back_to_deck() }
-  if ui.is_pressed(:char('x')) or ui.is_pressed(:backspace) { app.take_back() }
-
-  // This comes last, so that no handler can change the plan once its rehearsal has begun.
-  if ui.is_pressed(:char(' ')) { app.rehearse() }
+  if ui.is_pressed(:char('v')) { return :ask }
+  if ui.is_pressed(:char('w')) { return :toggle_underneath }
+  if ui.is_pressed(:char('.')) { return :toggle_pin }
+  if ui.is_pressed(:char('z')) { return :undo }
+  if ui.is_pressed(:escape) { return :cancel }
+  if ui.is_pressed(:char('x')) or ui.is_pressed(:backspace) { return :take_back }
+  if ui.is_pressed(:char(' ')) { return :rehearse }
+  none
 }

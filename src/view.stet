@@ -47,8 +47,8 @@ pub fn show(edit app: App) {
 
   if app.is_confirming_quit { return quit_dialog(edit app) }
   if ui.is_pressed(:char('q')) {
-    app.put_advice_away()
-    if app.has_work() { app.is_confirming_quit = true } else { ui.quit() }
+    app.perform(:ask_to_quit)
+    if not app.is_confirming_quit { ui.quit() }
   }
 
   // The game waits while the player can't see it.
@@ -56,20 +56,16 @@ pub fn show(edit app: App) {
 }
 
 fn handle_keys(edit app: App) {
-  if ui.is_pressed(:char('?')) {
-    app.put_advice_away()
-    app.is_reading_help = not app.is_reading_help
-  }
-
-  if ui.is_pressed(:tab) { return app.next_night() }
+  if ui.is_pressed(:char('?')) { app.perform(:toggle_help) }
+  if ui.is_pressed(:tab) { return app.perform(:next_night) }
 
   if app.is_reading_help {
-    if ui.is_pressed(:enter) or is_dismissed() { app.is_reading_help = false }
+    if ui.is_pressed(:enter) or is_dismissed() { app.perform(:toggle_help) }
   } else if edit app.playback is some(playback) {
     watching.handle_keys(edit playback)
-    if is_dismissed() { app.leave_rehearsal() }
-  } else {
-    planning.handle_keys(edit app)
+    if is_dismissed() { app.perform(:leave_rehearsal) }
+  } else if planning.pressed_command(app) is some(command) {
+    app.perform(command)
   }
 }
 
@@ -79,7 +75,7 @@ fn quit_dialog(edit app: App) {
   ui.dialog("quit", "Quit? Your plans aren't saved.", () => {
     if ui.is_pressed(:char('y'), help: "quit") { ui.quit() }
     if ui.is_pressed(:char('n'), help: "keep playing") or ui.is_pressed(:escape) {
-      app.is_confirming_quit = false
+      app.perform(:keep_playing)
     }
 
     ui.key_help()

@@ -22,7 +22,7 @@ pub fn Player.of(take app: App) -> Player { Player { app, session: ui.Session.ne
 // A new game, after the help page.
 pub fn Player.new(night: Night = :tech) -> Player {
   var player = Player.of(App(night))
-  player.app.is_reading_help = false
+  player.app.perform(:toggle_help)
   player
 }
 
