@@ -34,7 +34,7 @@ pub fn Playback.step_back(edit self) {
 // A late change can be followed past the entrance.
 pub fn Playback.step_forward(edit self) {
   @is_playing = false
-  if @seconds < max(cue, @rehearsal.plan.total_time()) { @seconds += 1 }
+  if @seconds < @rehearsal.duration() { @seconds += 1 }
 }
 
 pub fn Playback.skip_to_entrance(edit self) { (@seconds, @is_playing) = (cue, false) }

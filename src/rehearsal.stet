@@ -22,6 +22,9 @@ pub fn Rehearsal.new(plan: Plan) -> Rehearsal {
   Rehearsal { plan, conflict: earliest_conflict(plan) }
 }
 
+// A rehearsal is over once the actor has entered and every job on the board has had its time.
+pub fn Rehearsal.duration(self) -> Size { max(@plan.total_time(), cue) }
+
 // The dressers freeze at a conflict, so nothing changes after it.
 fn Rehearsal.progress(self, second: Size) -> Size {
   if @conflict is some(conflict) { min(second, conflict.second) } else { second }
@@ -110,7 +113,7 @@ pub fn Rehearsal.flaws_after(self, seconds: Size) -> List<Flaw> {
 pub fn Rehearsal.flaws_to_mend(self) -> List<Flaw> {
   proved require @verdict() is :unfinished
 
-  spec end = max(@plan.total_time(), cue)
+  spec end = @duration()
   claim not result.is_empty() by {
     if @outfit_after(end).has_flaw(@plan.night, :showing(:breeches)) {
       the_breeches_are_not_the_only_flaw(@outfit_after(end), @plan.night)
@@ -133,7 +136,7 @@ pub fn Rehearsal.flaws_to_mend(self) -> List<Flaw> {
     a_missing_card_leaves_a_flaw(self, end, card)
   }
 
-  @flaws_after(max(@plan.total_time(), cue)).filter(flaw => flaw != :showing(:breeches))
+  @flaws_after(@duration()).filter(flaw => flaw != :showing(:breeches))
 }
 
 pub fn Rehearsal.verdict(self) -> Verdict {
@@ -148,9 +151,8 @@ pub fn Rehearsal.verdict(self) -> Verdict {
   }
 
   if @conflict is some(conflict) { return :stopped(conflict) }
-  total = @plan.total_time()
-  if not @flaws_after(max(total, cue)).is_empty() { return :unfinished }
-  if total > cue { :late } else { :on_cue }
+  if not @flaws_after(@duration()).is_empty() { return :unfinished }
+  if @plan.total_time() > cue { :late } else { :on_cue }
 }
 
 pub spec fn is_needed(plan: Plan, card: Card) -> Bool {

@@ -12,10 +12,12 @@ const max_flaws_named = 3
 
 pub fn verdict(rehearsal: Rehearsal) -> Text {
   total = rehearsal.plan.total_time()
-  at_entrance = flaws(rehearsal.flaws_after(cue))
   match rehearsal.verdict() {
     :on_cue => "ON CUE! The bride is ready in {total}s, and walks on to a gasp from the house."
-    :late => "LATE by {total - cue}s. The change takes {total}s. At the entrance: {at_entrance}."
+    :late => {
+      at_entrance = flaws(rehearsal.flaws_after(cue))
+      "LATE by {total - cue}s. The change takes {total}s. At the entrance: {at_entrance}."
+    }
     :unfinished => {
       when = if total > cue { "even after {total}s" } else { "at the entrance" }
       "NOT A BRIDE YET. No conflicts, but {when}: {flaws(rehearsal.flaws_to_mend())}."
