@@ -2,10 +2,10 @@
 import ./cards { Card }
 import ./nights { Night }
 import ./plan { Dresser, Job, Plan }
-import ./rehearsal { is_missing, is_win }
+import ./rehearsal { is_win }
 import ./search {
-  a_full_board_is_finished, can_be_finished, either_hand_will_do, finishes, missing_cards, places,
-  plays,
+  a_full_board_is_finished, can_be_finished, either_hand_will_do, finishes, cards_left_to_deal,
+  places, plays,
 }
 
 // A garment is named by the card that puts it on. A dresser moves to the empty side. `unpin` is for
@@ -87,7 +87,7 @@ pub fn advise(plan: Plan) -> Advice {
 
   // Each step gets somewhere.
   claim if result is :deal(job) {
-    is_missing(plan, job.card)
+    plan.is_left_to_deal(job.card)
       and any winner: Plan { finishes(winner, plan) and winner.jobs.has(job) }
   }
 
@@ -102,8 +102,8 @@ pub fn advise(plan: Plan) -> Advice {
 
   proof a_full_board_is_finished(plan)
   if can_be_finished(plan) {
-    if missing_cards(plan).is_empty() { return :ready }
-    prove is_missing(plan, missing_cards(plan)[0])
+    if cards_left_to_deal(plan).is_empty() { return :ready }
+    prove plan.is_left_to_deal(cards_left_to_deal(plan)[0])
     return :deal(next_job(plan))
   }
 
@@ -146,10 +146,10 @@ proof fn only_pins_count(plan: Plan, dresser: Dresser) {
 
 fn next_job(plan: Plan) -> Job {
   proved require any winner: Plan { finishes(winner, plan) }
-  proved require any card: Card { is_missing(plan, card) }
+  proved require any card: Card { plan.is_left_to_deal(card) }
 
   claim never panics except ["deep recursion"]
-  claim is_missing(plan, result.card)
+  claim plan.is_left_to_deal(result.card)
   claim any winner: Plan { finishes(winner, plan) and winner.jobs.has(result) }
 
   prove every winner: Plan {
@@ -164,7 +164,7 @@ fn next_job(plan: Plan) -> Job {
 
   jobs = possible_deals(plan)
 
-  // Some win puts a missing card in one of these places, so one is always found.
+  // Some win puts a card that's left to deal in one of these places, so one is always found.
   prove any job in jobs {
     any winner: Plan { finishes(winner, plan) and winner.jobs.has(job) }
   }
@@ -174,17 +174,17 @@ fn next_job(plan: Plan) -> Job {
 
 // The sort is stable, so each second's places stay in the deck's order, and then the rows'.
 fn possible_deals(plan: Plan) -> List<Job> {
-  claim every job in result { is_missing(plan, job.card) and plan.accepts(job) }
+  claim every job in result { plan.is_left_to_deal(job.card) and plan.accepts(job) }
   claim every winner: Plan {
     every card: Card {
-      if finishes(winner, plan) and is_missing(plan, card) {
+      if finishes(winner, plan) and plan.is_left_to_deal(card) {
         any job in result { plays(winner, plan, job) }
       }
     }
   }
 
   var jobs = List<Job>()
-  for at, card in missing_cards(plan) {
+  for at, card in cards_left_to_deal(plan) {
     invariant every winner: Plan {
       if at > 0 and finishes(winner, plan) {
         any job in jobs { plays(winner, plan, job) }
@@ -198,7 +198,7 @@ fn possible_deals(plan: Plan) -> List<Job> {
 }
 
 fn can_be_finished_with(plan: Plan, job: Job) -> Bool {
-  proved require is_missing(plan, job.card), plan.accepts(job)
+  proved require plan.is_left_to_deal(job.card), plan.accepts(job)
 
   claim never panics except ["deep recursion"]
   claim result == any winner: Plan { finishes(winner, plan) and winner.jobs.has(job) }

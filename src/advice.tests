@@ -50,7 +50,7 @@ test "she mends what's underneath, and then the sides" {
   ]
 }
 
-test "she builds around a gown whose conflict the missing cards cure" {
+test "she builds around a gown whose conflict the undealt cards cure" {
   expect advice_in_turn(plan_of([job(:gown_on, :ada, 4)], :tech)) == deals(around_the_gown())
 }
 

@@ -134,6 +134,17 @@ pub spec fn Plan.accepts(self, job: Job) -> Bool {
     and job.end() <= board_seconds
 }
 
+// A win with this night and these garments underneath has this card on its board. The breeches can
+// stay on, since the gown hides them.
+pub spec fn Plan.needs(self, card: Card) -> Bool {
+  @night.includes(card.garment) and not @underneath.has(card.garment) and card.garment != :breeches
+}
+
+// A win needs this card, and it isn't on the board yet.
+pub spec fn Plan.is_left_to_deal(self, card: Card) -> Bool {
+  @needs(card) and every job in @jobs { job.card != card }
+}
+
 // Puts a card on the board, or moves it if it's there already.
 pub fn Plan.deal(edit self, job: Job) {
   claim succeeds == (@accepts(job) and not @is_pinned(job.card))

@@ -122,18 +122,18 @@ pub fn Rehearsal.flaws_to_mend(self) -> List<Flaw> {
 
   // The harm: being sent after a card that's already dealt, or that no win needs.
   claim every flaw in result {
-    any card: Card { is_missing(@plan, card) and would_mend(card, flaw) }
+    any card: Card { @plan.is_left_to_deal(card) and would_mend(card, flaw) }
   } by {
     a_flaw_lacks_a_card(self, end, flaw)
   }
 
   // Nor is a card that was forgotten ever left out.
   claim every card: Card {
-    if is_missing(@plan, card) {
+    if @plan.is_left_to_deal(card) {
       any flaw in result { flaw.garment() == card.garment }
     }
   } by {
-    a_missing_card_leaves_a_flaw(self, end, card)
+    an_undealt_card_leaves_a_flaw(self, end, card)
   }
 
   @flaws_after(@duration()).filter(flaw => flaw != :showing(:breeches))
@@ -155,21 +155,11 @@ pub fn Rehearsal.verdict(self) -> Verdict {
   if @plan.total_time() > cue { :late } else { :on_cue }
 }
 
-pub spec fn is_needed(plan: Plan, card: Card) -> Bool {
-  plan.night.includes(card.garment)
-    and not plan.underneath.has(card.garment)
-    and card.garment != :breeches
-}
-
-pub spec fn is_missing(plan: Plan, card: Card) -> Bool {
-  is_needed(plan, card) and every job in plan.jobs { job.card != card }
-}
-
 // What a win looks like on the board. `a_win_is_on_cue` proves that a rehearsal agrees.
 pub spec fn is_win(plan: Plan) -> Bool {
   (every second: Int { is_calm(plan, second) })
     and (every job in plan.jobs { job.end() <= cue })
     and (every card: Card {
-      if is_needed(plan, card) { is_done(plan, card, cue) }
+      if plan.needs(card) { is_done(plan, card, cue) }
     })
 }

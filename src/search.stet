@@ -6,7 +6,7 @@
 import ./cards { Card, card_that_moves }
 import ./conflicts { can_run, clash, get_along, is_calm, is_done, is_worn, reach_obstacle }
 import ./plan { Dresser, Hand, Job, Plan, cue }
-import ./rehearsal { is_missing, is_needed, is_win }
+import ./rehearsal { is_win }
 import ./wardrobe { Garment }
 
 part proofs/search
@@ -39,7 +39,7 @@ pub fn finished(plan: Plan) -> Plan? {
   jobs = try choose(plan, all_options(plan))
   prove every job in plan.jobs { jobs.has(job) }
   prove every card: Card {
-    if is_needed(plan, card) {
+    if plan.needs(card) {
       any job in jobs { job.card == card }
     }
   }
@@ -71,7 +71,7 @@ fn all_options(plan: Plan) -> List<Options> {
   }
 
   claim every card: Card {
-    if is_missing(plan, card) {
+    if plan.is_left_to_deal(card) {
       any options in result {
         every job in options { job.card == card }
       }
@@ -83,7 +83,7 @@ fn all_options(plan: Plan) -> List<Options> {
   }
 
   dealt: List<Options> = plan.jobs.map(job => [job])
-  undealt = missing_cards(plan).map(card => places(plan, card))
+  undealt = cards_left_to_deal(plan).map(card => places(plan, card))
   prove every winner: Plan {
     if finishes(winner, plan) { leave_room_for(winner, plan, dealt) }
   }
@@ -116,8 +116,8 @@ fn with_jobs(plan: Plan, jobs: [Job]) -> Plan {
 }
 
 // The cards that a win needs and that aren't on the board. The gown hides the breeches.
-pub fn missing_cards(plan: Plan) -> List<Card> {
-  claim every card: Card { result.has(card) == is_missing(plan, card) }
+pub fn cards_left_to_deal(plan: Plan) -> List<Card> {
+  claim every card: Card { result.has(card) == plan.is_left_to_deal(card) }
 
   prove every card: Card {
     plan.night.cards().has(card) == plan.night.includes(card.garment)
@@ -134,7 +134,7 @@ pub fn missing_cards(plan: Plan) -> List<Card> {
 pub fn places(plan: Plan, card: Card) -> List<Job> {
   claim every job in result { job.card == card and is_possible(plan, job) }
   claim every winner: Plan {
-    if finishes(winner, plan) and is_missing(plan, card) {
+    if finishes(winner, plan) and plan.is_left_to_deal(card) {
       any job in result { plays(winner, plan, job) }
     }
   } by {

@@ -28,7 +28,7 @@ test "a full board can be finished exactly when it wins, with any one card put a
   }
 }
 
-test "a conflict that a missing card would cure can be finished" {
+test "a conflict that an undealt card would cure can be finished" {
   plan = plan_of([job(:gown_on, :ada, 4)], :tech)
   expect Rehearsal(plan).conflict is not none and can_be_finished(plan)
 }

@@ -23,16 +23,18 @@ proof fn a_flaw_lacks_a_card(rehearsal: Rehearsal, seconds: Size, flaw: Flaw) {
     rehearsal.outfit_after(seconds).has_flaw(rehearsal.plan.night, flaw)
   require flaw != :showing(:breeches)
 
-  claim any card: Card { is_missing(rehearsal.plan, card) and would_mend(card, flaw) }
+  claim any card: Card {
+    rehearsal.plan.is_left_to_deal(card) and would_mend(card, flaw)
+  }
 
   spec plan = rehearsal.plan
   if flaw is :undone(garment) {
     only_the_gown_is_done_up(plan, garment, seconds)
-    prove is_missing(plan, :zip_gown) and would_mend(:zip_gown, flaw)
+    prove plan.is_left_to_deal(:zip_gown) and would_mend(:zip_gown, flaw)
   } else {
     spec card = card_that_moves(flaw.garment())
     prove is_worn(plan, card.garment, seconds) == (card.garment.role == :soldier)
-    prove is_missing(plan, card) and would_mend(card, flaw)
+    prove plan.is_left_to_deal(card) and would_mend(card, flaw)
   }
 }
 
@@ -42,8 +44,8 @@ proof fn only_the_gown_is_done_up(plan: Plan, garment: Garment, seconds: Size) {
   claim garment == :gown and not is_done(plan, :zip_gown, seconds)
 }
 
-proof fn a_missing_card_leaves_a_flaw(rehearsal: Rehearsal, seconds: Size, card: Card) {
-  require rehearsal.is_over_after(seconds), is_missing(rehearsal.plan, card)
+proof fn an_undealt_card_leaves_a_flaw(rehearsal: Rehearsal, seconds: Size, card: Card) {
+  require rehearsal.is_over_after(seconds), rehearsal.plan.is_left_to_deal(card)
 
   claim any flaw: Flaw {
     rehearsal.outfit_after(seconds).has_flaw(rehearsal.plan.night, flaw)

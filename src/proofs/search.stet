@@ -13,7 +13,7 @@ spec fn is_agreed(plan: Plan, whole: Plan) -> Bool {
       every b in whole.jobs { go_together(plan, a, b) }
     })
     and (every card: Card {
-      if is_needed(plan, card) {
+      if plan.needs(card) {
         any job in whole.jobs { job.card == card }
       }
     })
@@ -27,7 +27,7 @@ proof fn the_same_jobs_agree(plan: Plan, jobs: [Job], whole: Plan) {
   }
 
   require every card: Card {
-    if is_needed(plan, card) {
+    if plan.needs(card) {
       any job in jobs { job.card == card }
     }
   }
@@ -68,7 +68,7 @@ proof fn an_agreed_job_can_run(plan: Plan, whole: Plan, job: Job, second: Int) {
   prove every card in Card.all {
     if job.card.needs(card) { is_done(whole, card, second) }
   } by {
-    prove is_needed(plan, card)
+    prove plan.needs(card)
   }
 
   prove every outer in Garment.all {
@@ -95,7 +95,7 @@ proof fn nothing_covers_an_agreed_job(
     if other.card.garment == outer { is_in_turn(job, other) }
   }
 
-  if whole.night.includes(outer) { prove is_needed(plan, card_that_moves(outer)) }
+  if whole.night.includes(outer) { prove plan.needs(card_that_moves(outer)) }
 }
 
 // The search only gives a two-handed card to the left hand, as the keys do.
@@ -134,7 +134,7 @@ proof fn a_winning_job_is_possible(winner: Plan, plan: Plan, job: Job) {
 }
 
 proof fn a_winner_has_a_place(winner: Plan, plan: Plan, card: Card, options: [Job]) {
-  require finishes(winner, plan), is_missing(plan, card)
+  require finishes(winner, plan), plan.is_left_to_deal(card)
   require every job: Job {
     if is_place_for(card, job) and is_possible(plan, job) { options.has(job) }
   }
@@ -197,7 +197,7 @@ proof fn a_winning_job_is_in_turn(winner: Plan, job: Job, other: Job) {
 }
 
 pub proof fn a_full_board_is_finished(plan: Plan) {
-  spec is_full = every card: Card { not is_missing(plan, card) }
+  spec is_full = every card: Card { not plan.is_left_to_deal(card) }
   claim is_win(plan) == (is_full and any winner: Plan { finishes(winner, plan) })
 
   prove every winner: Plan {

@@ -59,7 +59,7 @@ pub proof fn opening_night_needs_the_gloves(rehearsal: Rehearsal) {
 
 spec fn plays_every_card(plan: Plan) -> Bool {
   earliest_conflict(plan) is none and every card: Card {
-    if is_needed(plan, card) { is_done(plan, card, cue) }
+    if plan.needs(card) { is_done(plan, card, cue) }
   }
 }
 
@@ -80,7 +80,7 @@ proof fn a_win_plays_every_card(rehearsal: Rehearsal) {
   spec plan = rehearsal.plan
   a_win_is_zipped_up(rehearsal)
   prove every card: Card {
-    if is_needed(plan, card) { is_done(plan, card, cue) }
+    if plan.needs(card) { is_done(plan, card, cue) }
   } by {
     a_win_is_a_whole_bride(rehearsal, card.garment)
     a_bride_has_played(plan, card)
@@ -89,7 +89,7 @@ proof fn a_win_plays_every_card(rehearsal: Rehearsal) {
 
 // A fastener or the layers put these cards in order.
 proof fn in_turn(plan: Plan, a: Card, b: Card) {
-  require plays_every_card(plan), is_needed(plan, a), is_needed(plan, b)
+  require plays_every_card(plan), plan.needs(a), plan.needs(b)
   require b.needs(a)
     or (a.action == :take_off and b.is_blocked_by(a.garment))
     or (b.action == :put_on and a.is_blocked_by(b.garment))
@@ -113,7 +113,7 @@ proof fn in_turn(plan: Plan, a: Card, b: Card) {
 
 // These cards can't overlap, whichever dressers have them.
 proof fn apart(plan: Plan, a: Card, b: Card) {
-  require plays_every_card(plan), is_needed(plan, a), is_needed(plan, b), a != b
+  require plays_every_card(plan), plan.needs(a), plan.needs(b), a != b
   require a.parts().any(part => b.parts().has(part))
     or (a.pose is not none and b.pose is not none and a.pose != b.pose)
     or (a.side is not none and a.side == b.side and a.hands + b.hands > 2)
@@ -129,7 +129,7 @@ proof fn apart(plan: Plan, a: Card, b: Card) {
 }
 
 proof fn is_on_the_board(plan: Plan, card: Card) {
-  require plays_every_card(plan), is_needed(plan, card)
+  require plays_every_card(plan), plan.needs(card)
 
   claim plan.job_for(card) is some(job)
     and plan.jobs.has(job)

@@ -15,7 +15,7 @@ proof fn every_card_makes_a_bride(rehearsal: Rehearsal) {
 
   spec plan = rehearsal.plan
   prove rehearsal.conflict is none
-  prove is_needed(plan, :zip_gown)
+  prove plan.needs(:zip_gown)
   prove every garment: Garment {
     if plan.night.includes(garment) and garment != :breeches {
       rehearsal.outfit_after(8).worn.has(garment) == (garment.role == :bride)
