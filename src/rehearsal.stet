@@ -13,6 +13,19 @@ pub data Outfit { worn: List<Garment>, loose: List<Garment> }
 // A way in which an outfit isn't the bride's.
 pub type Flaw = missing(Garment) | undone(Garment) | showing(Garment)
 
+spec fn Flaw.garment(self) -> Garment {
+  match self {
+    :missing(garment) | :undone(garment) | :showing(garment) => garment
+  }
+}
+
+spec fn would_mend(card: Card, flaw: Flaw) -> Bool {
+  card.garment == flaw.garment()
+    and (flaw, card.action) is (:missing(_), :put_on)
+      | (:undone(_), :fasten)
+      | (:showing(_), :take_off)
+}
+
 pub type Verdict = on_cue | late | unfinished | stopped(Conflict)
 
 pub type Rehearsal { pub readonly plan: Plan, pub readonly conflict: Conflict? }

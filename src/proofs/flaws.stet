@@ -1,19 +1,6 @@
 // Once every job has ended without a conflict, the flaws are those of the cards that weren't dealt.
 part of rehearsal
 
-spec fn Flaw.garment(self) -> Garment {
-  match self {
-    :missing(garment) | :undone(garment) | :showing(garment) => garment
-  }
-}
-
-spec fn would_mend(card: Card, flaw: Flaw) -> Bool {
-  card.garment == flaw.garment()
-    and (flaw, card.action) is (:missing(_), :put_on)
-      | (:undone(_), :fasten)
-      | (:showing(_), :take_off)
-}
-
 spec fn Rehearsal.is_over_after(self, seconds: Size) -> Bool {
   @conflict is none and every job in @plan.jobs { job.end() <= seconds }
 }

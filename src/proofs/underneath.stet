@@ -57,12 +57,6 @@ pub proof fn opening_night_needs_the_gloves(rehearsal: Rehearsal) {
   }
 }
 
-spec fn plays_every_card(plan: Plan) -> Bool {
-  earliest_conflict(plan) is none and every card: Card {
-    if plan.needs(card) { is_done(plan, card, cue) }
-  }
-}
-
 spec fn start_of(plan: Plan, card: Card) -> Int {
   opaque
   plan.job_for(card)?.start else 0
@@ -70,21 +64,6 @@ spec fn start_of(plan: Plan, card: Card) -> Int {
 
 spec fn comes_before(plan: Plan, a: Card, b: Card) -> Bool {
   0 <= start_of(plan, a) and start_of(plan, a) + a.seconds <= start_of(plan, b) <= cue - b.seconds
-}
-
-proof fn a_win_plays_every_card(rehearsal: Rehearsal) {
-  require rehearsal.verdict() is :on_cue
-
-  claim plays_every_card(rehearsal.plan)
-
-  spec plan = rehearsal.plan
-  a_win_is_zipped_up(rehearsal)
-  prove every card: Card {
-    if plan.needs(card) { is_done(plan, card, cue) }
-  } by {
-    a_win_is_a_whole_bride(rehearsal, card.garment)
-    a_bride_has_played(plan, card)
-  }
 }
 
 // A fastener or the layers put these cards in order.
