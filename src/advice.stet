@@ -73,7 +73,7 @@ pub fn advise(plan: Plan) -> Advice {
 
   // Nor does her own move spoil pins that another move would keep.
   claim every dresser: Dresser {
-    if result is :move(_) and can_keep_pins(Advice.move(dresser).applied_to(plan)) {
+    if result is :move(_) and can_keep_pins(plan.with_dresser_sent(dresser)) {
       can_keep_pins(result.applied_to(plan))
     }
   }
@@ -118,8 +118,8 @@ pub fn advise(plan: Plan) -> Advice {
   first_to_win = dresser_to_move(setup) else return change_underneath(plan)
 
   prove every dresser: Dresser {
-    can_keep_pins(Advice.move(dresser).applied_to(plan))
-      == any winner: Plan { finishes(winner, Advice.move(dresser).applied_to(pinned)) }
+    can_keep_pins(plan.with_dresser_sent(dresser))
+      == any winner: Plan { finishes(winner, pinned.with_dresser_sent(dresser)) }
   } by {
     only_pins_count(plan, dresser)
   }
@@ -131,9 +131,9 @@ pub fn advise(plan: Plan) -> Advice {
 
 // What a move does for the pins can be told from a plan of just the pinned cards.
 proof fn only_pins_count(plan: Plan, dresser: Dresser) {
-  spec whole = Advice.move(dresser).applied_to(plan)
-  spec pinned = Advice.move(dresser).applied_to(plan.pinned_part())
-  spec setup = Advice.move(dresser).applied_to(plan.cleared())
+  spec whole = plan.with_dresser_sent(dresser)
+  spec pinned = plan.pinned_part().with_dresser_sent(dresser)
+  spec setup = plan.cleared().with_dresser_sent(dresser)
   claim can_keep_pins(whole) == any winner: Plan { finishes(winner, pinned) }
   claim every winner: Plan {
     if finishes(winner, pinned) { finishes(winner, setup) }
@@ -203,7 +203,7 @@ fn can_be_finished_with(plan: Plan, job: Job) -> Bool {
   claim never panics except ["deep recursion"]
   claim result == any winner: Plan { finishes(winner, plan) and winner.jobs.has(job) }
 
-  more = Advice.deal(job).applied_to(plan)
+  more = plan.with_job(job)
   prove every winner: Plan {
     finishes(winner, more) == (finishes(winner, plan) and winner.jobs.has(job))
   }
@@ -230,7 +230,7 @@ fn first_misplaced(plan: Plan, kept: Plan) -> Card {
     invariant any winner: Plan { finishes(winner, so_far) }
 
     prove every other in kept.jobs { other.card != job.card }
-    so_far = Advice.deal(job).applied_to(so_far)
+    so_far = so_far.with_job(job)
     if not can_be_finished(so_far) { return job.card }
   }
 
@@ -241,7 +241,7 @@ fn first_misplaced(plan: Plan, kept: Plan) -> Card {
 
 // The first dresser whose move to the empty side lets this plan be finished.
 fn dresser_to_move(plan: Plan) -> Dresser? {
-  Dresser.all.first_where(dresser => can_be_finished(Advice.move(dresser).applied_to(plan)))
+  Dresser.all.first_where(dresser => can_be_finished(plan.with_dresser_sent(dresser)))
 }
 
 fn change_underneath(plan: Plan) -> Advice {

@@ -159,6 +159,17 @@ pub fn Plan.deal(edit self, job: Job) {
   @jobs.sort_by(dealt => Int(dealt.card))
 }
 
+// The same plan, with this job dealt too.
+pub fn Plan.with_job(self, job: Job) -> Plan {
+  proved require @accepts(job), not @is_pinned(job.card)
+
+  claim result.is_after_dealing(self, job)
+
+  var more = copy self
+  more.deal(job) catch _ { panic("the plan accepts the job, and its card isn't pinned") }
+  more
+}
+
 pub fn Plan.take_back(edit self, card: Card) {
   if @is_pinned(card) { fail Refusal.pinned(card) }
   @jobs.retain(job => job.card != card)
@@ -189,6 +200,13 @@ pub fn Plan.empty_side(self) -> Side {
 
 pub fn Plan.send_to_empty_side(edit self, dresser: Dresser) {
   @stations[Int(dresser)] = @empty_side()
+}
+
+// The same plan, with this dresser sent to the empty side.
+pub fn Plan.with_dresser_sent(self, dresser: Dresser) -> Plan {
+  var moved = copy self
+  moved.send_to_empty_side(dresser)
+  moved
 }
 
 // Moves a dresser to the next side of the actor. Anyone who's there swaps places with them.
