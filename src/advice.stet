@@ -50,7 +50,12 @@ pub fn Advice.applied_to(self, plan: Plan) -> Plan {
   changed
 }
 
-// Some board wins with these sides and garments underneath, and has each pinned card where it is.
+// Some board wins with these sides and garments underneath.
+spec fn some_board_wins(plan: Plan) -> Bool {
+  any winner: Plan { winner.has_setup_of(plan) and is_win(winner) }
+}
+
+// Some such board also has each pinned card where it is.
 spec fn can_keep_pins(plan: Plan) -> Bool {
   any winner: Plan {
     winner.has_setup_of(plan) and winner.keeps_pinned_cards_of(plan) and is_win(winner)
@@ -63,29 +68,14 @@ pub fn advise(plan: Plan) -> Advice {
   claim terminates
   claim never panics except [change_underneath, "deep recursion"]
 
-  // The harm: work that could have led to a win is never thrown away.
-  claim (result is :deal(_) | :ready) == any winner: Plan { finishes(winner, plan) }
-  claim (result is :take_off(_) | :deal(_) | :ready) == can_keep_pins(plan)
-
-  claim if result is :stop_wearing(_) | :unpin_to_wear(_) | :wear(_) | :move(_) {
-    not any winner: Plan { winner.has_setup_of(plan) and is_win(winner) }
-  }
-
-  // Nor does her own move spoil pins that another move would keep.
-  claim every dresser: Dresser {
-    if result is :move(_) and can_keep_pins(plan.with_dresser_sent(dresser)) {
-      can_keep_pins(result.applied_to(plan))
-    }
-  }
-
-  // Nor does she blame a card's place when no board at all would win.
-  claim if result is :unpin(_) {
-    any winner: Plan { winner.has_setup_of(plan) and is_win(winner) }
-  }
-
+  // When she gives each kind of advice, in the order of the code below. The harm that these rule
+  // out is throwing away work that could have led to a win.
   claim (result is :ready) == is_win(plan)
+  claim (result is :ready | :deal(_)) == any winner: Plan { finishes(winner, plan) }
+  claim (result is :ready | :deal(_) | :take_off(_)) == can_keep_pins(plan)
+  claim (result is :ready | :deal(_) | :take_off(_) | :unpin(_)) == some_board_wins(plan)
 
-  // Each step gets somewhere.
+  // What she names, in the same order. Each step gets somewhere.
   claim if result is :deal(job) {
     plan.is_left_to_deal(job.card)
       and any winner: Plan { finishes(winner, plan) and winner.jobs.has(job) }
@@ -96,8 +86,13 @@ pub fn advise(plan: Plan) -> Advice {
   }
 
   claim if result is :unpin(card) | :unpin_to_wear(card) { plan.is_pinned(card) }
-  claim if result is :move(_) {
-    any winner: Plan { finishes(winner, result.applied_to(plan.cleared())) }
+  claim if result is :move(_) { some_board_wins(result.applied_to(plan)) }
+
+  // Her move never spoils pins that another move would keep.
+  claim every dresser: Dresser {
+    if result is :move(_) and can_keep_pins(plan.with_dresser_sent(dresser)) {
+      can_keep_pins(result.applied_to(plan))
+    }
   }
 
   proof a_full_board_is_finished(plan)
@@ -110,38 +105,14 @@ pub fn advise(plan: Plan) -> Advice {
   pinned = plan.pinned_part()
   if can_be_finished(pinned) { return :take_off(first_misplaced(plan, pinned)) }
 
+  // With no pins, `pinned` was the empty board, so there's no need to search that again.
+  has_pins = not pinned.jobs.is_empty()
   setup = plan.cleared()
-  if not pinned.jobs.is_empty() and can_be_finished(setup) {
-    return :unpin(first_misplaced(pinned, setup))
-  }
+  if has_pins and can_be_finished(setup) { return :unpin(first_misplaced(pinned, setup)) }
 
-  first_to_win = dresser_to_move(setup) else return change_underneath(plan)
+  if dresser_to_move(plan) is some(dresser) { return :move(dresser) }
 
-  prove every dresser: Dresser {
-    can_keep_pins(plan.with_dresser_sent(dresser))
-      == any winner: Plan { finishes(winner, pinned.with_dresser_sent(dresser)) }
-  } by {
-    only_pins_count(plan, dresser)
-  }
-
-  dresser = dresser_to_move(pinned) else first_to_win
-  proof only_pins_count(plan, dresser)
-  :move(dresser)
-}
-
-// What a move does for the pins can be told from a plan of just the pinned cards.
-proof fn only_pins_count(plan: Plan, dresser: Dresser) {
-  spec whole = plan.with_dresser_sent(dresser)
-  spec pinned = plan.pinned_part().with_dresser_sent(dresser)
-  spec setup = plan.cleared().with_dresser_sent(dresser)
-  claim can_keep_pins(whole) == any winner: Plan { finishes(winner, pinned) }
-  claim every winner: Plan {
-    if finishes(winner, pinned) { finishes(winner, setup) }
-  }
-
-  prove every winner: Plan {
-    winner.builds_on(pinned) == (winner.has_setup_of(whole) and winner.keeps_pinned_cards_of(whole))
-  }
+  change_underneath(plan)
 }
 
 fn next_job(plan: Plan) -> Job {
@@ -239,9 +210,40 @@ fn first_misplaced(plan: Plan, kept: Plan) -> Card {
   panic("the whole plan can't be finished")
 }
 
-// The first dresser whose move to the empty side lets this plan be finished.
+// The dresser to send to the empty side: the first whose move keeps the pins, or else the first
+// whose move lets any board win. Returns none if no move does.
 fn dresser_to_move(plan: Plan) -> Dresser? {
+  claim if result is some(chosen) { some_board_wins(plan.with_dresser_sent(chosen)) }
+  claim every dresser: Dresser {
+    if result is some(chosen) and can_keep_pins(plan.with_dresser_sent(dresser)) {
+      can_keep_pins(plan.with_dresser_sent(chosen))
+    }
+  } by {
+    only_pins_count(plan, dresser)
+  }
+
+  // If no move lets an empty board be finished, none keeps the pins either, so they aren't
+  // searched.
+  fallback = try first_winning_move(plan.cleared())
+  chosen = first_winning_move(plan.pinned_part()) else fallback
+  proof only_pins_count(plan, chosen)
+  chosen
+}
+
+// The first dresser whose move to the empty side lets this plan be finished.
+fn first_winning_move(plan: Plan) -> Dresser? {
   Dresser.all.first_where(dresser => can_be_finished(plan.with_dresser_sent(dresser)))
+}
+
+// What a move does for the pins can be told from a plan of just the pinned cards.
+proof fn only_pins_count(plan: Plan, dresser: Dresser) {
+  spec whole = plan.with_dresser_sent(dresser)
+  spec pinned = plan.pinned_part().with_dresser_sent(dresser)
+  claim can_keep_pins(whole) == any winner: Plan { finishes(winner, pinned) }
+
+  prove every winner: Plan {
+    winner.builds_on(pinned) == (winner.has_setup_of(whole) and winner.keeps_pinned_cards_of(whole))
+  }
 }
 
 fn change_underneath(plan: Plan) -> Advice {
@@ -250,7 +252,7 @@ fn change_underneath(plan: Plan) -> Advice {
 
   // The dressers are alike, so one move reaches every other choice of sides.
   winners = choices_underneath(plan.night)
-    .filter(setup => can_be_finished(setup) or dresser_to_move(setup) is not none)
+    .filter(setup => can_be_finished(setup) or first_winning_move(setup) is not none)
 
   deck = plan.night.cards()
   for card in deck.filter(card => plan.underneath.has(card.garment)) {
