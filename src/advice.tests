@@ -1,7 +1,9 @@
 import ./cards { Side }
 import ./plan { Hand, board_seconds }
 import ./report
-import ./samples { Change, around_the_gown, attempt, job, plan_of, solution, wins, with_pins }
+import ./samples {
+  Change, around_the_gown, attempt, job, plan_of, solution, wins, with_changes, with_pins,
+}
 import ./wardrobe { Garment }
 
 // Takes her advice until she says that the plan is ready, and returns all that she said before.
@@ -128,8 +130,7 @@ test "her advice leads to a win from a random plan" (
   changes: List<Change>,
   pins: List<Card>,
 ) {
-  var plan = if is_solved { solution(night) } else { Plan(night) }
-  for change in changes { attempt(edit plan, change) }
+  plan = with_changes(if is_solved { solution(night) } else { Plan(night) }, changes)
   for start in [plan, with_pins(plan, pins), with_pins(plan, Card.all)] {
     expect not advice_in_turn(start)
       .any(advice => advice is :deal(dealt) and dealt.card == :breeches_off)
@@ -318,7 +319,6 @@ test "her reasons to unpin are the true ones on a random plan" (
   night: Night,
   changes: List<Change>,
 ) {
-  var plan = Plan(night)
-  for change in changes { attempt(edit plan, change) }
+  plan = with_changes(Plan(night), changes)
   expect_true_reasons_to_unpin(with_pins(plan, Card.all))
 }

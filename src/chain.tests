@@ -1,6 +1,6 @@
 import ./cards { Card }
 import ./nights { Night }
-import ./samples { Change, attempt, job, plan_of, solution, with_pins }
+import ./samples { Change, job, plan_of, solution, with_changes, with_pins }
 
 fn summary(plan: Plan) -> List<(Card, Reason?, Size)> {
   critical_chain(plan).map(link => (link.job.card, link.reason, link.idle))
@@ -38,9 +38,7 @@ test "of two jobs that end last, the one that can't start sooner is in the chain
 }
 
 test "the chain's work and idle time add up to the total" (night: Night, changes: List<Change>) {
-  var plan = solution(night)
-  for change in changes { attempt(edit plan, change) }
-
+  plan = with_changes(solution(night), changes)
   expect critical_chain(plan).sum(link => link.idle + link.job.card.seconds) == plan.total_time()
 }
 
@@ -61,7 +59,6 @@ test "pins make no difference to the chain" (
   changes: List<Change>,
   pins: List<Card>,
 ) {
-  var plan = solution(night)
-  for change in changes { attempt(edit plan, change) }
+  plan = with_changes(solution(night), changes)
   expect critical_chain(with_pins(plan, pins)) == critical_chain(plan)
 }

@@ -1,4 +1,4 @@
-import ./samples { Change, attempt, job, plan_of, with_pins }
+import ./samples { Change, job, plan_of, with_changes, with_pins }
 
 test "dealing a card again moves it, and leaves the others alone" {
   var plan = plan_of([job(:gown_on, :ada, 0), job(:coat_off, :cleo, 3), job(:gown_on, :ben, 4)])
@@ -44,9 +44,7 @@ test "a garment that's worn underneath has no card on the board" {
 }
 
 test "no changes put a stray card on the board" (night: Night, changes: List<Change>) {
-  var plan = Plan(night)
-  for change in changes { attempt(edit plan, change) }
-
+  plan = with_changes(Plan(night), changes)
   expect plan.underneath.all(garment => night.includes(garment) and garment.bulk is not none)
   for dealt in plan.jobs {
     expect night.cards().has(dealt.card) and not plan.underneath.has(dealt.card.garment)

@@ -38,6 +38,12 @@ pub fn attempt(edit plan: Plan, change: Change) {
   }
 }
 
+// The plan after attempting each of these changes in turn.
+pub fn with_changes(take plan: Plan, changes: [Change]) -> Plan {
+  for change in changes { attempt(edit plan, change) }
+  plan
+}
+
 pub fn wins(plan: Plan) -> Bool { Rehearsal(plan).verdict() is :on_cue }
 
 // What she deals in the tech run, in turn, when Ada has the gown from the fifth second.
@@ -55,11 +61,7 @@ pub fn around_the_gown() -> List<Job> {
 }
 
 // A winning plan for each night.
-pub fn solution(night: Night) -> Plan {
-  var plan = Plan(night)
-  for change in solution_steps(night) { attempt(edit plan, change) }
-  plan
-}
+pub fn solution(night: Night) -> Plan { with_changes(Plan(night), solution_steps(night)) }
 
 pub fn solution_steps(night: Night) -> List<Change> {
   setup: List<Change> = match night {
