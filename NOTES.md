@@ -1,8 +1,5 @@
 # Notes
 
-## Open questions
-None.
-
 ## Rules that must always hold
 1. A garment never comes off while another covers it.
 2. No hand or body part serves two conflicting jobs in one second.
@@ -27,58 +24,47 @@ None.
 17. While I hold a card, `z` changes no plan, and Tab leaves the card where I saw it.
 
 ## Other rules
-The game's help page has the rules of the puzzle. These are the finer points.
-- A garment counts as on or off only once its job has ended.
-- A job is blocked by an outer garment on any part that it passes, so the gown can't go on while the
-  helmet is worn. The layers have one fixed order.
+README.md and the game's help page have the rules of play. These are the finer points.
+
+**The puzzle**
+- The layers have one fixed order, and a job is blocked by an outer garment on any part that it
+  passes. So the gown can't go on while the helmet is worn.
 - Boots and slippers take the legs, since the actor can lift only one foot at a time.
-- A job that can be done from any side takes up the side where its dresser stands.
-- A dresser keeps one side for the whole change.
-- Arms only tangle on the side where the jobs are, and not on their way past each other.
-- A garment is listed as "covered" when it's wholly covered, with another layer over every part of
-  the actor that it's on, even if the figure shows some.
+- A dresser keeps one side for the whole change, and a job that can be done from any side takes up
+  that one. Arms only tangle on the side where the jobs are, and not on their way past each other.
+
+**Planning**
 - The board runs to second 12. Cards may be piled on each other, and only a rehearsal objects.
-- Of several conflicts in one second, a job that can't be done comes before two that clash, and then
-  the deck's order decides. Of several garments in a job's way, the outermost is named.
-- The dressers freeze at a conflict. The actor still enters at second 8, in whatever is on by then.
-- A conflict after second 8 loses too.
-- NOT A BRIDE YET gives the flaws that remain once every job has ended, but never the breeches. If the
-  plan takes more than 8 seconds, it says "even after 12s", with the total time. LATE gives the flaws
-  at the entrance. Both name up to three, from the skin outward, and count the rest.
-- The chain describes the board as it's dealt, even if there's a conflict. Then it names its gaps,
-  but doesn't say that a job could be sooner. Of jobs that end together, it follows the one with the
-  least idle time behind it.
-- Wearing a garment underneath takes its card off the board. Nothing fits underneath in the tech run.
 - A dresser who moves to a side that's taken swaps with whoever is there.
-- Rehearsing puts down a card that's held. Afterward, a conflict's card is selected.
-- Tab puts down a card that's held, even from the help page. That's one change, which `z` undoes on
-  that night.
-- A rehearsal plays at twice real speed, and stops at the entrance.
-- Every night is open from the start, and keeps its own plan, pins and undo. A star stays once it's
-  won.
-- Pinning a card that's held is two changes: putting it down, and then pinning it.
-- A pinned card's key selects it, and lets go of any card that's held, as another card's key does.
-- If any of a garment's cards is pinned, `w` says so, even if the garment wouldn't fit underneath.
-- While the terminal is too small, the game waits: a rehearsal pauses, and the keys can only quit.
-- `q` asks first only if some night has cards on its board.
-- The wardrobe mistress names a garment to stop wearing that no win has underneath, or else one to
-  wear that every win has there. Of several, she takes the first in the deck.
-- Pins don't affect which garment she chooses. If the garment to wear has its card pinned, she tells
-  me to unpin that card, since no plan wins without the garment underneath. Any other unpinning is
-  blamed on where the card is.
-- She only moves a dresser when no board wins with these sides. She sends to the empty side the first
-  of Ada, Ben and Cleo whose move lets a plan of just the pinned cards be finished. If there's none,
-  she sends the first whose move lets some board win.
-- To find the card to take off, she goes through the unpinned cards by starting second and then in
-  the deck's order, and names the first for which a plan of it, those before it and all the pinned
-  cards can't be finished.
-- When the pins rule out a win, she advises unpinning before she takes off any unpinned card. Enter
-  only unpins the card.
-- To find the card to unpin, she goes through the pinned cards in the same order, and names the first
-  for which a plan of just it and those before it can't be finished.
-- Of the deals that leave a plan that can be finished, she chooses the earliest second, then the
-  first card in the deck, then the topmost row. She never deals "breeches off", and never pins.
-- Taking advice selects its card, which for a garment is the card that puts it on. The next card
-  from the deck appears after one that she dealt, as it does after one of mine.
+- Wearing a garment underneath takes its card off the board. Nothing fits underneath in the tech run.
+  If any of a garment's cards is pinned, `w` says so, even if the garment wouldn't fit.
 - The key of a card that isn't in tonight's deck says nothing, but does put advice away. A key that
   the game never uses leaves advice showing.
+- Tab opens the next night's planning screen, with the first card selected. The next card from the
+  deck appears in the board's top left corner.
+- While the terminal is too small, the game waits: a rehearsal pauses, and the keys can only quit.
+- `q` asks first only if some night has cards on its board.
+
+**Rehearsals**
+- A rehearsal plays at twice real speed, and stops at the entrance.
+- A garment is listed as "covered" when it's wholly covered, with another layer over every part of
+  the actor that it's on, even if the figure shows some.
+- Of several conflicts in one second, a job that can't be done comes before two that clash, and then
+  the deck's order decides. Of several garments in a job's way, the outermost is named.
+- The dressers freeze at a conflict, and the actor still enters at second 8, in whatever is on by then.
+  When I go back to the plan, the conflict's card is selected.
+- NOT A BRIDE YET gives the flaws that remain once every job has ended. If the plan takes more than 8
+  seconds, it says "even after 12s", with the total time. LATE gives the flaws at the entrance. Both
+  name up to three, from the skin outward, and count the rest.
+- If there's a conflict, the chain still describes the board as it's dealt, and names its gaps.
+
+**Advice**
+- Whatever is pinned, the wardrobe mistress names a garment to stop wearing that no win has underneath,
+  or else one to wear that every win has there. Of several, she takes the first in the deck.
+- To find a card to unpin or take off, she goes through the pinned cards and then the others, each by
+  starting second and then in the deck's order. She names the first for which a plan of just it and
+  those before it can't be finished.
+- Of the deals that leave a plan that can be finished, she chooses the earliest second, then the first
+  card in the deck, then the topmost row. She never pins.
+- Taking advice selects its card, which for a garment is the card that puts it on. The next card from
+  the deck appears after one that she dealt, as it does after one of mine.
