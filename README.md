@@ -65,7 +65,7 @@ now planning the tech run, with Ada at the front, Ben on the left and Cleo at th
 | Tab | Goes to the next night. Every night is open from the start, and keeps its own plan, pins and undo. |
 | `?`, `q` | Shows the help page, or quits. |
 
-While you hold a card, each key does one of three things with it before doing its own job.
+While you hold a card, each key on the planning screen first does one of three things with it.
 - Enter, `.`, `v`, Space and Tab **put it down** where you see it. That's a change of its own, which
   `z` undoes on that night. Tab does this from the help page too.
 - Esc, `z`, `x`, `w` and the key of any of tonight's cards **let go** of it, so that it's back where

@@ -117,7 +117,7 @@ pub fn App.perform(edit self, command: Command) {
   match command {
     :move(direction) => @move(direction)
     :pick_up(chosen) => @pick_up(chosen)
-    :absent_card | :put_down => {}
+    :absent_card | :put_down => {}  // Settling the mode is all that these do.
     :cancel => @refusal = none
     :take_back => @revise((edit plan) => plan.take_back(card))
     :toggle_underneath => @revise((edit plan) => plan.toggle_underneath(card.garment))
