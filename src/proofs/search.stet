@@ -67,8 +67,6 @@ proof fn an_agreed_job_can_run(plan: Plan, whole: Plan, job: Job, second: Int) {
 
   prove every card in Card.all {
     if job.card.needs(card) { is_done(whole, card, second) }
-  } by {
-    prove plan.needs(card)
   }
 
   prove every outer in Garment.all {
@@ -224,13 +222,10 @@ pub proof fn either_hand_will_do(winner: Plan, plan: Plan, job: Job) {
   claim any other: Plan { finishes(other, plan) and other.jobs.has(job) }
 
   spec jobs = winner.jobs.map(won => as_searched(plan, won))
-  prove every played in jobs { plays(winner, plan, played) }
   winning_jobs_agree(winner, plan)
   prove every won in winner.jobs { is_option(plan, as_searched(plan, won)) } by {
     a_winning_job_is_possible(winner, plan, won)
   }
-
-  prove every won in winner.jobs { jobs.has(as_searched(plan, won)) }
 
   spec other = plan.with_board(jobs)
   the_same_jobs_agree(plan, jobs, other)
